@@ -1,0 +1,17 @@
+# Notes
+
+## Open questions
+SPEC.md is a brief, so these were decided without the owner.
+
+- **What does the control unit compile?** C99 is assumed. The table is a header that carries its own lookup function, so the hash is this program's choice. Firmware that already has a hash can't use it.
+- **What is a cost?** One probe is one slot read, including the empty slot that ends a rejection.
+- **Does "urgent ones are found first" ask for more than the probe limits?** Assumed not. Within its limit, a rare urgent message gives way to a frequent one, since the weighted cost has to be the lowest.
+- **Which identifiers can arrive?** Any 32-bit number, so the worst rejection is taken over all of them. On a bus with 11-bit identifiers it's an upper bound.
+
+## Rules that must always hold
+1. Every message that I listed is found, as itself, within its own probe limit.
+2. An identifier that I didn't list is always rejected.
+3. For the chosen seed, no valid placement has a lower frequency-weighted cost, and no other seed that was tried has a cheaper table.
+4. I'm told that there's no table only if none of the seeds has one, and the group that's named really has fewer slots than members.
+5. The report's costs are what the written table's lookup takes, and no unknown identifier takes more than the reported worst.
+6. A run never leaves me half a table, or overwrites my message list.
