@@ -1,0 +1,53 @@
+const header = "name,id,frequency,max_probes\n"
+
+test "reads each message, in order" {
+  expect parse("{header}Brake,0x0A0,100,1\nDoor,4294967295,0.125,8\nIdle,0,0,99999999999") == [
+    Message { name: "Brake", id: 160, weight: 100_000, limit: 1 },
+    Message { name: "Door", id: 0xffff_ffff, weight: 125, limit: 8 },
+    Message { name: "Idle", id: 0, weight: 0, limit: 99_999_999_999 },
+  ]
+}
+
+test "reads a spreadsheet's export" {
+  text = "\u{feff}ID; Sender; Name; Max_Probes; Frequency\r\n\r\n0X1f;\"a;b\"; Gear ;2;2.5\r\n"
+  expect parse(text) == [Message { name: "Gear", id: 31, weight: 2500, limit: 2 }]
+}
+
+fn problem_on_line_3(line: Str) -> Problem? {
+  _ = parse("{header}First,0x10,1,1\n{line}\n") catch BadLine { line: 3, problem } {
+    return problem
+  }
+
+  none
+}
+
+test "refuses a bad cell, and gives its line" {
+  for name in ["", "a b", "a*/", "Tür"] { expect problem_on_line_3("{name},1,1,1") == :bad_name }
+  for id in ["", "0x", "-1", "1F", "080", "0x100000000", "4294967296", "99999999999999999999"] {
+    expect problem_on_line_3("A,{id},1,1") == :bad_id
+  }
+
+  for frequency in ["", "-1", "0.0001", "often", "1000000000.001", "99999999999999999999"] {
+    expect problem_on_line_3("A,1,{frequency},1") == :bad_frequency
+  }
+
+  for limit in ["", "0", "-1", "1.5"] { expect problem_on_line_3("A,1,1,{limit}") == :bad_limit }
+}
+
+test "refuses a list that's wrong as a whole" {
+  expect problem_on_line_3("First,1,1,1") == :repeated_name
+  expect problem_on_line_3("Second,16,1,1") == :repeated_id
+  expect problem_on_line_3("Second,1,999999999,1") is none
+  expect problem_on_line_3("Second,1,999999999.001,1") == :too_frequent
+  expect parse(header) fails BadLine { problem: :no_messages, .. }
+  expect parse(each("", "name,id\nA,1\n")) fails BadLine { problem: :missing_column, .. }
+  expect parse("{header}A,1,1\n") fails csv.ParseError { line: 2, .. }
+}
+
+test "damaged input is read or refused, without a panic" (position: u16, new_byte: u8?) {
+  var input = concat([header, "A,0x1F,2.5,1\n\"B\",7,0,3\n"])
+  at = Int(position) % input.size
+  if new_byte is some(byte) { input[at] = byte } else { input.truncate(at) }
+  messages = parse(input.utf8_lossy()) catch _ { return }
+  expect 1 <= messages.size <= 2
+}
