@@ -1,0 +1,31 @@
+import ./model { draw_messages }
+import ./solver { insertion_order, solve }
+
+test "the solver's placements pass the checks" (draw: u64, seed: u32) {
+  for (count, size) in [(1, 1), (6, 7), (64, 64), (90, 128)] {
+    messages = draw_messages(draw, count, [2, 4, 9, Int.max_value()])
+    hashing = Hashing { size, seed }
+    :placed(placement) = solve(messages, insertion_order(messages), hashing) else continue
+    expect check_valid(messages, hashing, placement.probes)
+    expect check_cheapest(messages, hashing, placement.probes, placement.prices)
+  }
+}
+
+const two_slots = Hashing { size: 2, seed: 0 }
+
+// The same identifier gives both the same sequence.
+const rivals: List<Message> = [
+  Message { name: "Frequent", id: 1, weight: 5, limit: 2 },
+  Message { name: "Rare", id: 1, weight: 2, limit: 2 },
+]
+
+test "a shared slot, a broken limit and a missing message aren't valid" {
+  expect check_valid(rivals, two_slots, [2, 1])
+  expect not check_valid(rivals, two_slots, [1, 1])
+  expect not check_valid(rivals, two_slots, [2, 3])
+  expect not check_valid(rivals, two_slots, [1])
+}
+
+test "no prices excuse putting the rare message first" {
+  expect not check_cheapest(rivals, two_slots, [2, 1], [each(-1..7), each(-1..7)])
+}
