@@ -1,7 +1,7 @@
 // What a valid and a cheapest placement are, and proved checks of the solver's answers. The solver
 // itself isn't trusted.
 import ./messages { Message }
-import ./probing { Hashing, Probes }
+import ./probing { Hashing, Probes, Slot }
 
 // A placement gives each message the probe that finds it. It's valid if that's within the message's
 // limit, and no two messages share a slot.
@@ -174,4 +174,66 @@ proof fn rent_is_within_prices(
         == rent(messages, hashing, probes, prices, earlier)
     }
   }
+}
+
+pub spec fn is_impossible(messages: [Message], hashing: Hashing) -> Bool {
+  every probes: List<Probes> { not is_valid(messages, hashing, probes) }
+}
+
+// Whether these rows, in rising order, are messages that outnumber the slots that they can reach.
+pub fn check_crowded(messages: [Message], hashing: Hashing, rows: [Size]) -> Bool {
+  claim if result { is_impossible(messages, hashing) }
+
+  for at, row in rows {
+    invariant every later in 0..at {
+      rows[later] < messages.size and every earlier in 0..later { rows[earlier] < rows[later] }
+    }
+
+    if row >= messages.size or (at > 0 and rows[at - 1] >= row) { return false }
+  }
+
+  slots = reachable_slots(messages, hashing, rows)
+  if slots.size >= rows.size { return false }
+  prove every probes: List<Probes> { not is_valid(messages, hashing, probes) } by {
+    if is_valid(messages, hashing, probes) {
+      pigeonhole(rows, row => hashing.slot_at(messages[row].id, probes[row]), slots.keys())
+    }
+  }
+
+  true
+}
+
+// The slots that any of these messages may take, within its limit.
+pub fn reachable_slots(messages: [Message], hashing: Hashing, rows: [Size]) -> Set<Slot> {
+  require every row in rows { row < messages.size }
+  claim every row in rows { covers(result, messages[row], hashing, messages[row].limit) }
+
+  var slots = Set<Slot>()
+  for at, row in rows {
+    invariant every done in rows[..at] {
+      covers(slots, messages[done], hashing, messages[done].limit)
+    }
+
+    add_reachable(edit slots, messages[row], hashing)
+  }
+
+  slots
+}
+
+fn add_reachable(edit slots: Set<Slot>, message: Message, hashing: Hashing) {
+  claim covers(slots, message, hashing, message.limit)
+  claim every slot in old slots { slots.has(slot) }
+
+  for missed in 0..message.limit {
+    invariant covers(slots, message, hashing, missed)
+    invariant every slot in old slots { slots.has(slot) }
+
+    slots.add(hashing.slot_at(message.id, missed + 1))
+  }
+}
+
+spec fn covers(slots: Set<Slot>, message: Message, hashing: Hashing, depth: Int) -> Bool {
+  require depth <= message.limit
+
+  every probe in 1..=depth { slots.has(hashing.slot_at(message.id, probe)) }
 }

@@ -29,3 +29,16 @@ test "a shared slot, a broken limit and a missing message aren't valid" {
 test "no prices excuse putting the rare message first" {
   expect not check_cheapest(rivals, two_slots, [2, 1], [each(-1..7), each(-1..7)])
 }
+
+test "the solver's crowds pass the check, and no smaller group does" (draw: u64, seed: u32) {
+  messages = draw_messages(draw, 30, [1, 2, 2, 2, 3])
+  hashing = Hashing { size: 31, seed }
+  :crowded(crowd) = solve(messages, insertion_order(messages), hashing) else return
+  expect check_crowded(messages, hashing, crowd.rows)
+  expect not check_crowded(messages, hashing, crowd.rows[1..])
+}
+
+test "a crowd can't be empty, or padded with repeated or missing messages" {
+  expect not check_crowded(rivals, two_slots, [])
+  expect not check_crowded(rivals, two_slots, [0, 1, each(0, 1, 2)])
+}
