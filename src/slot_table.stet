@@ -1,0 +1,100 @@
+// The constant table, and the lookup that the control unit runs on it.
+import ./messages { Message }
+import ./probing { Hashing, Probes }
+
+pub data Entry { id: u32, row: Size }
+
+pub data SlotTable {
+  hashing: Hashing,
+  slots: List<Entry?>,
+  depth: Probes,  // No message lies deeper, so a lookup gives up after this many probes.
+} where slots.size == hashing.size
+
+// The message that a lookup found, if any, and how many slots it read.
+pub data Lookup { row: Size?, probes: Probes }
+
+pub fn SlotTable.lookup(self, id: u32) -> Lookup {
+  claim result.probes <= @depth
+  claim if result.row is some(row) { @slots.has(Entry { id, row }) }
+
+  var cursor = @hashing.start(id)
+  for probes in 1..=@depth {
+    entry = @slots[cursor.slot] else return Lookup { row: none, probes }
+    if entry.id == id { return Lookup { row: entry.row, probes } }
+    cursor.advance()
+  }
+
+  Lookup { row: none, probes: @depth }
+}
+
+pub fn SlotTable.new(messages: [Message], hashing: Hashing, probes: [Probes]) -> SlotTable {
+  require probes.size == messages.size
+  claim result.hashing == hashing
+  claim result.holds_only(messages)
+
+  var slots: List<Entry?> = List.filled(hashing.size, none), depth: Probes = 1
+  for row, message in messages {
+    invariant every slot in slots { is_listed_or_empty(slot, messages) }
+
+    slots[hashing.slot_at(message.id, probes[row])] = Entry { id: message.id, row }
+    depth = max(depth, probes[row])
+  }
+
+  SlotTable { hashing, slots, depth }
+}
+
+pub spec fn SlotTable.holds_only(self, messages: [Message]) -> Bool {
+  every slot in @slots { is_listed_or_empty(slot, messages) }
+}
+
+spec fn is_listed_or_empty(slot: Entry?, messages: [Message]) -> Bool {
+  entry = slot else return true
+  entry.row < messages.size and messages[entry.row].id == entry.id
+}
+
+// Whether looking up each message finds that message, with exactly the planned number of probes.
+pub fn SlotTable.finds_all(self, messages: [Message], probes: [Probes]) -> Bool {
+  require probes.size == messages.size
+  claim if result {
+    every row, message in messages { @lookup(message.id) == Lookup { row, probes: probes[row] } }
+  }
+
+  for row, message in messages {
+    if @lookup(message.id) != (Lookup { row, probes: probes[row] }) { return false }
+  }
+
+  true
+}
+
+pub data Rejection { id: u32, probes: Probes }
+
+// The lowest of the unknown identifiers that take the longest to reject. This could try all 2^32,
+// but it stops at the first that takes `depth` probes, as one that follows the deepest message
+// does.
+pub fn SlotTable.worst_rejection(self) -> Rejection {
+  claim @lookup(result.id) == Lookup { row: none, probes: result.probes }
+  claim every id: u32 {
+    if @lookup(id).row is none { @lookup(id).probes <= result.probes }
+  }
+
+  var worst: Rejection? = none
+  for number in 0..1 << 32 {
+    invariant if worst is some(known) {
+      @lookup(known.id) == Lookup { row: none, probes: known.probes }
+    }
+
+    invariant every id: u32 {
+      if id < number and @lookup(id).row is none {
+        worst is some(known) and @lookup(id).probes <= known.probes
+      }
+    }
+
+    lookup = @lookup(u32(number))
+    if lookup.row is none and lookup.probes > (worst?.probes else 0) {
+      worst = Rejection { id: u32(number), probes: lookup.probes }
+      if lookup.probes == @depth { break }
+    }
+  }
+
+  worst else panic("there are more identifiers than slots")
+}
