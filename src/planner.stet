@@ -1,0 +1,109 @@
+// Tries the seeds, and returns a checked answer for the best of them.
+import parallel
+import ./evidence {
+  check_cheapest, check_crowded, check_valid, is_cheapest, is_impossible, is_valid, weighted_cost,
+}
+import ./messages { Message, Rate }
+import ./probing { Hashing, Probes, SlotCount }
+import ./slot_table { Lookup, SlotTable }
+import ./solver { Placement, insertion_order, solve }
+
+pub data Seeds { first: u32, last: u32 } where first <= last
+
+pub data Plan { slots: SlotTable, probes: List<Probes> }
+
+pub type Outcome =
+  | planned(Plan)
+  | crowded(hashing: Hashing, rows: List<Size>)  // These messages compete for too few slots.
+  | overfull  // There are more messages than slots, so no seed can help.
+
+pub fn plan(messages: [Message], size: SlotCount, seeds: Seeds) -> Outcome {
+  claim if result is :planned(found) {
+    found.slots.hashing.size == size and keeps_promises(found, messages)
+  }
+
+  claim if result is :crowded(hashing, _) {
+    hashing.size == size and is_impossible(messages, hashing)
+  }
+
+  claim (result is :overfull) == (messages.size > size)
+
+  if messages.size > size { return :overfull }
+  order = insertion_order(messages)
+  hashing = Hashing { size, seed: best_seed(messages, order, size, seeds) }
+  match solve(messages, order, hashing) {
+    :placed(placement) => :planned(checked_plan(messages, hashing, placement))
+    :crowded(crowd) => {
+      if not check_crowded(messages, hashing, crowd.rows) { panic("the solver's crowd has room") }
+      :crowded(hashing, crowd.rows)
+    }
+  }
+}
+
+spec fn keeps_promises(found: Plan, messages: [Message]) -> Bool {
+  is_valid(messages, found.slots.hashing, found.probes)
+    and is_cheapest(messages, found.slots.hashing, found.probes)
+    and every row, message in messages {
+      found.slots.lookup(message.id) == Lookup { row, probes: found.probes[row] }
+        and found.slots.lookup(message.id).probes <= message.limit
+    }
+    and every id: u32 {
+      messages.any(message => message.id == id) or found.slots.lookup(id).row is none
+    }
+}
+
+fn checked_plan(messages: [Message], hashing: Hashing, placement: Placement) -> Plan {
+  claim result.slots.hashing == hashing and keeps_promises(result, messages)
+
+  Placement { probes, prices } = placement
+  if not check_valid(messages, hashing, probes) { panic("the placement isn't valid") }
+  if not check_cheapest(messages, hashing, probes, prices) { panic("the placement isn't cheapest") }
+  slots = SlotTable(messages, hashing, probes)
+  if not slots.finds_all(messages, probes) { panic("the table loses a message") }
+  Plan { slots, probes }
+}
+
+// The probes that all the messages take together, in the frequencies' unit of time.
+pub fn total_cost(messages: [Message], probes: [Probes]) -> Rate {
+  require probes.size == messages.size
+  claim result.units == weighted_cost(messages, probes)
+
+  var cost = 0
+  for row, message in messages { cost += message.weight * probes[row] }
+  Rate.units(cost)
+}
+
+// The lowest score wins, and the fields are compared in this order.
+data Score { unplaced: Int = 0, cost: Rate = 0, depth: Int = 0, seed: u32 }
+
+Score is Ordered
+
+fn score(messages: [Message], order: [Size], hashing: Hashing) -> Score {
+  match solve(messages, order, hashing) {
+    :crowded(crowd) => Score { unplaced: messages.size - crowd.placed_before, seed: hashing.seed }
+    :placed(placement) => Score {
+      cost: total_cost(messages, placement.probes),
+      depth: placement.probes.max() else 1,
+      seed: hashing.seed,
+    }
+  }
+}
+
+// Enough that a few slow seeds don't leave the other cores idle.
+const batches = 256
+
+fn best_seed(messages: [Message], order: [Size], size: SlotCount, seeds: Seeds) -> u32 {
+  if seeds.first == seeds.last { return seeds.first }
+  worse_than_any = Score { unplaced: Int.max_value(), seed: seeds.first }
+  winner = parallel.fold(
+    Int(seeds.last) - seeds.first + 1,
+    batches,
+    worse_than_any,
+    (edit best, offset) => {
+      best = min(best, score(messages, order, Hashing { size, seed: seeds.first + u32(offset) }))
+    },
+    (edit best, take other) => { best = min(best, other) },
+  )
+
+  winner.seed
+}

@@ -1,0 +1,53 @@
+import ./model { draw_messages, lowest_cost }
+
+test "the plan is the cheapest of any seed, and exists if any seed has one" (
+  draw: u64,
+  first: u16,
+) {
+  messages = draw_messages(draw, 6, [1, 1, 2, 3])
+  seeds = Seeds { first, last: u32(first) + 2 }
+  costs = [seeds.first, seeds.first + 1, seeds.last].filter_map(
+    seed => lowest_cost(messages, Hashing { size: 7, seed })
+  )
+  match plan(messages, 7, seeds) {
+    :planned(found) => {
+      expect costs.min() == total_cost(messages, found.probes).units
+      expect seeds.first <= found.slots.hashing.seed <= seeds.last
+    }
+    :crowded(_, _) => expect costs.is_empty()
+    :overfull => panic("six messages fit in seven slots")
+  }
+}
+
+fn planned_table(messages: [Message], first: u32, last: u32) -> SlotTable {
+  :planned(found) = plan(messages, 16, Seeds { first, last }) else panic("no limit is tight")
+  found.slots
+}
+
+test "equal costs go to the quickest rejection, and then to the lowest seed" (draw: u64) {
+  var messages = draw_messages(draw, 10, [16])
+  for edit message in messages { message.weight = 0 }
+  worst = List.filled_by(
+    8,
+    seed => planned_table(messages, u32(seed), u32(seed)).worst_rejection().probes,
+  )
+  expect worst.find(worst.sorted()[0]) == Int(planned_table(messages, 0, 7).hashing.seed)
+}
+
+test "a failure is reported for the seed that fits most of the urgent messages" (draw: u64) {
+  messages = draw_messages(draw, 8, [1, 1, 2])
+  :crowded(hashing, _) = plan(messages, 8, Seeds { first: 0, last: 3 }) else return
+  urgent_first = messages.sorted_by(message => (message.limit, -message.weight, message.id))
+  for count in 1..=8 {
+    if lowest_cost(urgent_first[..count], hashing) is not none { continue }
+    for seed in 0..=3 {
+      expect lowest_cost(urgent_first[..count], Hashing { size: 8, seed: u32(seed) }) is none
+    }
+  }
+}
+
+test "a table may be full, but not overfull" {
+  seeds = Seeds { first: 0xffff_fffe, last: 0xffff_ffff }
+  expect plan(draw_messages(1, 8, [8]), 8, seeds) is :planned(_)
+  expect plan(draw_messages(1, 9, [8]), 8, seeds) is :overfull
+}
