@@ -29,6 +29,13 @@ fn is_prime(number: SlotCount) -> Bool {
   number > 1
 }
 
+// The smallest power of two that leaves a quarter of the slots empty, or else the largest table.
+pub fn default_size(message_count: Size) -> SlotCount {
+  var size = 1
+  while size < max_slots and size * 3 < message_count * 4 { size *= 2 }
+  size
+}
+
 // One choice of hash function, for a table of one size.
 pub data Hashing { size: SlotCount, seed: u32 }
 

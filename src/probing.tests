@@ -30,3 +30,8 @@ test "regularly spaced identifiers are spread over the table" {
   first_slots = Set.of(List.filled_by(1024, at => hashing.slot_at(u32(at * spacing), 1)))
   expect first_slots.size > 600  // Random slots would give about 647.
 }
+
+test "the default size is the first power of two that's at most three quarters full" {
+  expect [1, 3, 4, 12, 13].map(count => Int(default_size(count))) == [2, 4, 8, 16, 32]
+  expect default_size(max_slots) == max_slots
+}

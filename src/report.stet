@@ -1,0 +1,76 @@
+// What the user reads about a plan, or about why there's none.
+import unicode
+import ./evidence { reachable_slots }
+import ./messages { Message, Rate, id_text }
+import ./planner { Plan, Seeds, total_cost }
+import ./probing { Hashing, SlotCount }
+
+pub fn planned(messages: [Message], plan: Plan, seeds: Seeds) -> Text {
+  hashing = plan.slots.hashing
+  worst = plan.slots.worst_rejection()
+  """
+    Table:            {messages.size.with_noun("message", "messages")} in {slots_text(hashing.size)}
+    Seed:             {hashing.seed} (tried {seeds_text(seeds)})
+    Weighted cost:    {cost_text(messages, plan)}
+    Worst rejection:  {worst.probes.with_noun("probe", "probes")}, as for {id_text(worst.id)}
+
+    {message_costs(messages, plan)}
+    """
+}
+
+fn cost_text(messages: [Message], plan: Plan) -> Text {
+  cost = total_cost(messages, plan.probes)
+  weight = messages.sum(message => Int(message.weight))
+  if weight == 0 { return rate_text(cost) }
+  mean = Rate.from_ratio(cost.units, weight, :half_up) else panic("the mean is within the depth")
+  "{rate_text(cost)} ({mean} probes per arrival)"
+}
+
+fn message_costs(messages: [Message], plan: Plan) -> Text {
+  var lines: List<List<Text>> = [["name", "id", "slot", "probes", "limit", "frequency", "cost"]]
+  for row, message in messages {
+    probes = plan.probes[row]
+    lines.push([
+      message.name,
+      id_text(message.id),
+      "{plan.slots.hashing.slot_at(message.id, probes)}",
+      "{probes}",
+      "{message.limit}",
+      rate_text(Rate.units(message.weight)),
+      rate_text(Rate.units(message.weight * probes)),
+    ])
+  }
+
+  unicode.format_table(lines, [:left, :right, :right, :right, :right, :right, :right])
+}
+
+pub fn crowded(messages: [Message], hashing: Hashing, rows: [Size], seeds: Seeds) -> Text {
+  var lines: List<List<Text>> = [["name", "id", "limit", "slots within the limit"]]
+  for row in rows {
+    message = messages[row]
+    slots = List.filled_by(message.limit, missed => "{hashing.slot_at(message.id, missed + 1)}")
+    lines.push([message.name, id_text(message.id), "{message.limit}", slots.join(" ")])
+  }
+
+  contested = reachable_slots(messages, hashing, rows).size
+  """
+    No table of {slots_text(hashing.size)} meets every probe limit (tried {seeds_text(seeds)}).
+    With seed {hashing.seed}, these {rows.size} messages compete for {slots_text(contested)}:
+
+    {unicode.format_table(lines, [:left, :right, :right])}
+    Try more --seeds, more --slots, or higher limits for these messages.
+    """
+}
+
+pub fn overfull(message_count: Size, size: SlotCount) -> Text {
+  "All {message_count} messages compete for {slots_text(size)}, whatever the seed. Try more --slots."
+}
+
+fn slots_text(count: Int) -> Text { count.with_noun("slot", "slots") }
+
+fn rate_text(rate: Rate) -> Text { rate.text().without_trailing_zeros() }
+
+fn seeds_text(seeds: Seeds) -> Text {
+  if seeds.first == seeds.last { return "only seed {seeds.first}" }
+  "seeds {seeds.first} to {seeds.last}"
+}
