@@ -52,10 +52,10 @@ pub fn crowded(messages: [Message], hashing: Hashing, rows: [Size], seeds: Seeds
     lines.push([message.name, id_text(message.id), "{message.limit}", slots.join(" ")])
   }
 
-  contested = reachable_slots(messages, hashing, rows).size
+  contested = slots_text(reachable_slots(messages, hashing, rows).size)
   """
     No table of {slots_text(hashing.size)} meets every probe limit (tried {seeds_text(seeds)}).
-    With seed {hashing.seed}, these {rows.size} messages compete for {slots_text(contested)}:
+    With seed {hashing.seed}, these {rows.size.with_commas()} messages compete for {contested}:
 
     {unicode.format_table(lines, [:left, :right, :right])}
     Try more --seeds, more --slots, or higher limits for these messages.
@@ -63,7 +63,8 @@ pub fn crowded(messages: [Message], hashing: Hashing, rows: [Size], seeds: Seeds
 }
 
 pub fn overfull(message_count: Size, size: SlotCount) -> Text {
-  "All {message_count} messages compete for {slots_text(size)}, whatever the seed. Try more --slots."
+  count = message_count.with_commas()
+  "All {count} messages compete for {slots_text(size)}, whatever the seed. Try more --slots."
 }
 
 fn slots_text(count: Int) -> Text { count.with_noun("slot", "slots") }
