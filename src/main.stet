@@ -3,6 +3,7 @@ import cli
 import csv
 import io
 import system
+import ./c_header
 import ./messages { BadLine, Message, parse }
 import ./planner { Seeds }
 import ./probing { default_size, is_table_size }
@@ -10,13 +11,15 @@ import ./report
 
 // Arranges a control unit's message identifiers in a double-hashed table, and reports the costs.
 data Options {
-  input: cli.File,          // a CSV file with the columns name, id, frequency and max_probes
-  slots: TableSize?,        // a power of two or a prime (default: a power of two, at most 75% full)
+  input: cli.File,  // a CSV file with the columns name, id, frequency and max_probes
+  out: cli.File?,  // the C header to write (default: only print the report)
+  prefix: c_header.Prefix = "msg",  // what the header's names begin with
+  slots: TableSize?,  // a power of two or a prime (default: a power of two, at most 75% full)
   seeds: SeedCount = 1000,  // how many seeds to try
-  first_seed: u32 = 0,      // the seed to start from
+  first_seed: u32 = 0,  // the seed to start from
 } where seeds + first_seed <= 1 << 32, "--first-seed and --seeds go past the last seed, 4294967295"
 
-Options is cli.Cli { input as "MESSAGES" }
+Options is cli.Cli { input as "MESSAGES", out as "-o --out" }
 
 type TableSize = Int where is_table_size(it), "must be a power of two or a prime, up to 1048576"
 type SeedCount = Int where 1 <= it <= 1 << 32
@@ -33,14 +36,33 @@ fn read_messages(file: cli.File) -> List<Message> {
   }
 }
 
+fn refuse_overwriting(input: cli.File, out: cli.File) {
+  is_same = io.is_same_file(input.path(), out.path()) catch e { fail Failure.lost_output("{e}") }
+  if is_same {
+    fail Failure.bad_input("--out would overwrite the message list")
+  }
+}
+
+fn save_header(out: cli.File, header: Str) {
+  io.save_or_print(out.path(), write => write(header)) catch e {
+    fail Failure.lost_output("can't write the table: {e}")
+  }
+}
+
 fn run(options: Options) {
   messages = read_messages(options.input)
+  if options.out is some(out) { refuse_overwriting(options.input, out) }
+
   size = options.slots else default_size(messages.size)
   seeds = Seeds { first: options.first_seed, last: u32(options.seeds - 1 + options.first_seed) }
   plan = match planner.plan(messages, size, seeds) {
     :planned(found) => found
     :crowded(hashing, rows) => fail Failure.no_table(report.crowded(messages, hashing, rows, seeds))
     :overfull => fail Failure.no_table(report.overfull(messages.size, size))
+  }
+
+  if options.out is some(out) {
+    save_header(out, c_header.render(messages, plan.slots, options.prefix))
   }
 
   io.with_stdout(print => print(report.planned(messages, plan, seeds))) catch e {

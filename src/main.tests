@@ -1,5 +1,8 @@
 // These tests run the real main on a simulated machine.
-import server/scenarios { CommandResult, run_command, start_command, write_file }
+import server/scenarios {
+  CommandResult, check_all_or_nothing, check_concurrent, read_file, run_command, start_command,
+  write_file,
+}
 
 const three_messages = """
   name,id,frequency,max_probes
@@ -96,4 +99,37 @@ test "a reader that goes away ends the tool with 141" with scenarios {
     process.close_output()
     expect process.wait_for_exit(1m) == 141
   })
+}
+
+test "the header's own options repeat it" with scenarios {
+  with_tool(() => {
+    expect run_command("in.csv -o a.h --slots 3 --prefix can0").exit_code == 0
+    header = read_file("a.h") else panic("it was written")
+    options = "--slots 3 --first-seed 4 --seeds 1 --prefix can0"
+    expect header.contains(options) and header.contains("#define can0_ROW_Door 2\n")
+    expect run_command("in.csv --out b.h {options}").exit_code == 0
+    expect read_file("b.h") == header
+  })
+}
+
+test "a run that fails changes no file" with scenarios {
+  with_tool(() => {
+    write_file("t.h", "old")
+    expect run_command("in.csv -o t.h --slots 3 --seeds 3").exit_code == 1
+    expect run_command("in.csv -o t.h --prefix 2nd").exit_code == 2
+    expect run_command("in.csv -o missing/t.h").exit_code == 3
+    expect_refusal("in.csv -o ./in.csv", "--out would overwrite the message list")
+    expect read_file("t.h") == "old" and read_file("in.csv") == three_messages
+  })
+}
+
+test "whatever fails, the header is the old one or the new one" with scenarios {
+  with_tool(() => {
+    write_file("t.h", "old")
+    check_all_or_nothing("in.csv -o t.h --slots 3 --seeds 4")
+  })
+}
+
+test "two runs that write one header act as if one ran after the other" with scenarios {
+  with_tool(() => check_concurrent("in.csv -o t.h --slots 3 --seeds 4", "in.csv -o t.h --seeds 4"))
 }

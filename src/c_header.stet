@@ -1,0 +1,102 @@
+// Writes a plan as a C99 header. Its lookup has to stay in step with probing.stet and
+// SlotTable.lookup, which test/c_lookup.py checks by compiling and running it.
+import ./messages { Message, is_c_word }
+import ./probing { Hashing, first_multiplier, golden_multiplier, second_multiplier }
+import ./slot_table { SlotTable }
+
+// Begins every name in the header, so that one program can have a table for each bus.
+pub type Prefix = Text
+  where is_prefix(it), "must be a letter, and then letters, digits or underscores"
+
+fn is_prefix(text: Str) -> Bool {
+  text.get(0) is some(first) and first.is_letter() and is_c_word(text)
+}
+
+pub fn render(messages: [Message], built: SlotTable, prefix: Prefix) -> Text {
+  """
+    /* Written by slotplan. Don't edit it: change the message list, and plan again.
+       To repeat it: --slots {built.hashing.size} --first-seed {built.hashing.seed} --seeds 1 --prefix {prefix} */
+    #ifndef {prefix}_SLOTPLAN_H
+    #define {prefix}_SLOTPLAN_H
+
+    #include <stdint.h>
+
+    #define {prefix}_MESSAGE_COUNT {messages.size}u
+    #define {prefix}_SLOT_COUNT {built.hashing.size}u
+    #define {prefix}_MAX_PROBES {built.depth}u
+
+    {row_names(messages, prefix)}
+    {arrays(messages, built, prefix)}
+
+    {lookup_function(built.hashing, prefix)}
+
+    #endif
+
+    """
+}
+
+fn row_names(messages: [Message], prefix: Prefix) -> Text {
+  var text = "/* What a lookup returns: a message's row in the list, from 0. */\n"
+  text.add("#define {prefix}_UNKNOWN (-1)\n")
+  for row, message in messages { text.add("#define {prefix}_ROW_{message.name} {row}\n") }
+  text
+}
+
+// Two arrays need less memory than one of structs, which would be padded.
+fn arrays(messages: [Message], built: SlotTable, prefix: Prefix) -> Text {
+  var ids = "", rows = ""
+  for slot, contents in built.slots {
+    if contents is some(entry) {
+      ids.add("\n    {hex_literal(entry.id)}, /* {slot}: {messages[entry.row].name} */")
+      rows.add("\n    {prefix}_ROW_{messages[entry.row].name},")
+    } else {
+      ids.add("\n    {hex_literal(0)}, /* {slot} is empty */")
+      rows.add("\n    {prefix}_UNKNOWN,")
+    }
+  }
+
+  """
+    static const uint32_t {prefix}_ids[{prefix}_SLOT_COUNT] = \{{ids}
+    };
+
+    static const {row_type(messages.size)} {prefix}_rows[{prefix}_SLOT_COUNT] = \{{rows}
+    };
+    """
+}
+
+table row_type(message_count: Size) -> Str {
+  0..=128      => "int8_t"
+  129..=32_768 => "int16_t"
+  else         => "int32_t"
+}
+
+fn lookup_function(hashing: Hashing, prefix: Prefix) -> Text {
+  """
+    /* Returns the identifier's row, or {prefix}_UNKNOWN, after at most {prefix}_MAX_PROBES probes. */
+    static inline int32_t {prefix}_lookup(uint32_t id)
+    \{
+        uint32_t hash = id ^ {hex_literal(hashing.key())};
+        hash = (hash ^ (hash >> 16)) * {hex_literal(first_multiplier)};
+        hash = (hash ^ (hash >> 13)) * {hex_literal(second_multiplier)};
+        hash ^= hash >> 16;
+
+        const uint32_t step_hash = hash * {hex_literal(golden_multiplier)};
+        const uint32_t step = 1u + {hashing.step_spacing()}u * (uint32_t)(((uint64_t)step_hash * {hashing.step_count()}u) >> 32);
+        uint32_t slot = (uint32_t)(((uint64_t)hash * {prefix}_SLOT_COUNT) >> 32);
+
+        for (uint32_t probe = 0u; probe < {prefix}_MAX_PROBES; probe++) \{
+            const int32_t row = {prefix}_rows[slot];
+            if ((row == {prefix}_UNKNOWN) || ({prefix}_ids[slot] == id)) \{
+                return row;
+            }
+            slot += step;
+            if (slot >= {prefix}_SLOT_COUNT) \{
+                slot -= {prefix}_SLOT_COUNT;
+            }
+        }
+        return {prefix}_UNKNOWN;
+    }
+    """
+}
+
+fn hex_literal(word: u32) -> Text { "0x{Int(word).hex(8).upper_ascii()}u" }

@@ -1,0 +1,88 @@
+#!/usr/bin/env python3
+"""Compiles headers that $PROGRAM writes, and holds their lookups to the list and the report."""
+import os
+import random
+import re
+import shutil
+import subprocess
+from pathlib import Path
+
+# Prints the row and the number of probes for each identifier on standard input.
+DRIVER = r"""
+#include <stdio.h>
+static unsigned long probes;
+#include "counted.h"
+
+int main(void)
+{
+    unsigned long id;
+    while (scanf("%lu", &id) == 1) {
+        probes = 0;
+        long row = msg_lookup((uint32_t)id);
+        printf("%ld %lu\n", row, probes);
+    }
+    return 0;
+}
+"""
+COMPILE = "cc -std=c99 -O1 -Wall -Wextra -Wconversion -pedantic -Werror driver.c -o driver".split()
+
+
+def run(command, stdin=""):
+    return subprocess.run(command, input=stdin, stdout=subprocess.PIPE, text=True, check=True).stdout
+
+
+def look_up(ids):
+    """Returns a (row, probes) for each identifier, from table.h with a counter on its reads."""
+    header = Path("table.h").read_text()
+    assert header.count("msg_rows[slot]") == 1
+    Path("counted.h").write_text(header.replace("msg_rows[slot]", "(probes++, msg_rows[slot])"))
+    Path("driver.c").write_text(DRIVER)
+    run(COMPILE)
+    lines = run(["./driver"], "\n".join(map(str, ids))).splitlines()
+    assert len(lines) == len(ids)
+    return [tuple(map(int, line.split())) for line in lines]
+
+
+def check(ids, slots, limit_choices):
+    rng = random.Random(slots)
+    limits = [rng.choice(limit_choices) for _ in ids]
+    frequencies = [rng.choice([0, 1, 10, 50, 100]) for _ in ids]
+    lines = [f"M{row},{id},{frequencies[row]},{limits[row]}\n" for row, id in enumerate(ids)]
+    Path("in.csv").write_text("name,id,frequency,max_probes\n" + "".join(lines))
+    options = f"in.csv -o table.h --slots {slots} --seeds 20".split()
+    summary, listing = run([os.environ["PROGRAM"], *options]).replace(",", "").split("\n\n")
+    reported = [int(line.split()[3]) for line in listing.splitlines()[1:]]
+    cost = int(re.search(r"Weighted cost: +(\d+)", summary)[1])
+    worst, worst_id = re.search(r"Worst rejection: +(\d+) probes? as for (\w+)", summary).groups()
+
+    near_misses = {id ^ (1 << bit) for id in ids[:500] for bit in range(32)}
+    strangers = {rng.getrandbits(32) for _ in range(20_000)}
+    unknown = sorted({*range(2048), 2**32 - 1, *near_misses, *strangers} - set(ids))
+    answers = look_up([*ids, int(worst_id, 16), *unknown])
+    found, rejected = answers[: len(ids)], answers[len(ids) :]
+
+    assert found == list(enumerate(reported))
+    assert all(probes <= limits[row] for row, probes in found)
+    assert sum(frequencies[row] * probes for row, probes in found) == cost
+    assert rejected[0] == (-1, int(worst))
+    assert all(row == -1 and probes <= int(worst) for row, probes in rejected)
+
+
+def extended_ids(count):
+    return random.Random(count).sample(range(1 << 29), count)
+
+
+if shutil.which("cc") is None:
+    Path(os.environ["SKIP_FILE"]).write_text("there's no C compiler")
+else:
+    check([7], 1, [1])
+    check([0, 2**32 - 1], 2, [2])
+    check([1, 2], 64, [1])  # An empty slot holds the identifier 0, which is unknown here.
+    check(range(0x100, 0x140), 101, [1, 2, 3, 4, 8, 8])
+    check(extended_ids(1021), 1021, [8, 2000])
+
+    # These are on each side of the points where a row needs a wider type.
+    check(range(0, 0x800, 16), 128, [3, 8, 200])
+    check(extended_ids(129), 256, [2, 4])
+    check(extended_ids(32_768), 40_009, [4, 8])
+    check(extended_ids(32_769), 65_536, [3])
