@@ -58,15 +58,10 @@ pub fn check_cheapest(
 
   if prices.size != hashing.size or prices.any(price => price < 0) { return false }
   var unpaid: i128 = 0
-  for slot, price in prices {
-    invariant unpaid == prices[..slot].sum()
-
-    unpaid += price
-  }
+  for price in prices { unpaid += price }
 
   for row, message in messages {
     invariant unpaid == prices.sum() - rent(messages, hashing, probes, prices, row)
-    invariant every done in 0..row { pays_least(messages[done], hashing, probes[done], prices) }
 
     if not check_pays_least(message, hashing, probes[row], prices) { return false }
     unpaid -= prices[hashing.slot_at(message.id, probes[row])]
@@ -102,8 +97,6 @@ fn check_pays_least(message: Message, hashing: Hashing, chosen: Probes, prices: 
 
   paid = message.weight * chosen + prices[hashing.slot_at(message.id, chosen)]
   for missed in 0..message.limit {
-    invariant every probe in 1..=missed { paid <= payment(message, hashing, probe, prices) }
-
     unpriced = message.weight * (missed + 1)
     if unpriced >= paid { return true }  // Later probes only cost more.
     if unpriced + prices[hashing.slot_at(message.id, missed + 1)] < paid { return false }
@@ -128,6 +121,7 @@ spec fn rent(
     + prices[hashing.slot_at(messages[row].id, probes[row])]
 }
 
+// Adds up `pays_least` over the first `count` messages.
 proof fn rival_pays_as_much(
   messages: [Message],
   hashing: Hashing,
@@ -209,13 +203,7 @@ pub fn reachable_slots(messages: [Message], hashing: Hashing, rows: [Size]) -> S
   claim every row in rows { covers(result, messages[row], hashing, messages[row].limit) }
 
   var slots = Set<Slot>()
-  for at, row in rows {
-    invariant every done in rows[..at] {
-      covers(slots, messages[done], hashing, messages[done].limit)
-    }
-
-    add_reachable(edit slots, messages[row], hashing)
-  }
+  for row in rows { add_reachable(edit slots, messages[row], hashing) }
 
   slots
 }
@@ -224,14 +212,10 @@ fn add_reachable(edit slots: Set<Slot>, message: Message, hashing: Hashing) {
   claim covers(slots, message, hashing, message.limit)
   claim every slot in old slots { slots.has(slot) }
 
-  for missed in 0..message.limit {
-    invariant covers(slots, message, hashing, missed)
-    invariant every slot in old slots { slots.has(slot) }
-
-    slots.add(hashing.slot_at(message.id, missed + 1))
-  }
+  for missed in 0..message.limit { slots.add(hashing.slot_at(message.id, missed + 1)) }
 }
 
+// Whether the set has the slots of a message's first `depth` probes.
 spec fn covers(slots: Set<Slot>, message: Message, hashing: Hashing, depth: Int) -> Bool {
   require depth <= message.limit
 

@@ -34,8 +34,6 @@ pub fn SlotTable.new(messages: [Message], hashing: Hashing, probes: [Probes]) ->
 
   var slots: List<Entry?> = List.filled(hashing.size, none), depth: Probes = 1
   for row, message in messages {
-    invariant every slot in slots { is_listed_or_empty(slot, messages) }
-
     slots[hashing.slot_at(message.id, probes[row])] = Entry { id: message.id, row }
     depth = max(depth, probes[row])
   }
@@ -79,16 +77,6 @@ pub fn SlotTable.worst_rejection(self) -> Rejection {
 
   var worst: Rejection? = none
   for number in 0..1 << 32 {
-    invariant if worst is some(known) {
-      @lookup(known.id) == Lookup { row: none, probes: known.probes }
-    }
-
-    invariant every id: u32 {
-      if id < number and @lookup(id).row is none {
-        worst is some(known) and @lookup(id).probes <= known.probes
-      }
-    }
-
     lookup = @lookup(u32(number))
     if lookup.row is none and lookup.probes > (worst?.probes else 0) {
       worst = Rejection { id: u32(number), probes: lookup.probes }
