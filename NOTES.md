@@ -15,3 +15,14 @@ SPEC.md is a brief, so these were decided without the owner.
 4. I'm told that there's no table only if none of the seeds has one, and the group that's named really has fewer slots than members.
 5. The report's costs are what the written table's lookup takes, and no unknown identifier takes more than the reported worst.
 6. A run never leaves me half a table, or overwrites my message list.
+
+## Other rules
+- Between seeds of equal cost, the one whose deepest message takes fewer probes wins, and then the lower seed. The same input and options always give the same table.
+- Among one seed's equally cheap placements, the worst rejection isn't minimized. A message with frequency 0 may lie anywhere within its limit.
+- The table never grows by itself when no seed works, since its memory is the user's decision.
+- A failure is shown for the seed that placed the most messages before it was stuck, taking the lowest limits first. Without any one member, the named group would fit, but that seed may have other such groups.
+- If there are more messages than slots, the group is all of them, and they aren't listed.
+- A run that finds no table leaves an existing header as it was. The header is written before the report is printed.
+- The CSV's columns may come in any order and any case, and others are ignored. Cells are trimmed, and may be separated by commas, semicolons or tabs. The decimal mark is always a point.
+- An empty list, a repeated name and a repeated identifier are refused. So is an identifier such as `080`, which is probably hexadecimal without its `0x`.
+- A frequency that needs more than three decimal places is refused, and not rounded. Frequencies may add up to 1,000,000,000, which with the largest table size keeps costs exact in 64 bits.
