@@ -174,9 +174,54 @@ pub spec fn is_impossible(messages: [Message], hashing: Hashing) -> Bool {
   every probes: List<Probes> { not is_valid(messages, hashing, probes) }
 }
 
+pub spec fn can_take(message: Message, hashing: Hashing, slot: Int) -> Bool {
+  any probe in 1..=message.limit { hashing.slot_at(message.id, probe) == slot }
+}
+
+spec fn is_contested(messages: [Message], hashing: Hashing, rows: [Size], slot: Int) -> Bool {
+  any row in rows {
+    row < messages.size and can_take(messages[row], hashing, slot)
+  }
+}
+
+// The slots that at least one of these messages may take.
+pub spec fn contested_slots(messages: [Message], hashing: Hashing, rows: [Size]) -> [Int] {
+  claim every slot in 0..hashing.size {
+    if is_contested(messages, hashing, rows, slot) { result.has(slot) }
+  }
+
+  range_list(0, hashing.size).filter(slot => is_contested(messages, hashing, rows, slot))
+}
+
+// Whether these are different messages, and outnumber the slots that they may take.
+pub spec fn is_crowd(messages: [Message], hashing: Hashing, rows: [Size]) -> Bool {
+  (every row in rows { row < messages.size })
+    and rows.all_distinct(row => row)
+    and contested_slots(messages, hashing, rows).size < rows.size
+}
+
+pub proof fn crowd_rules_out_placement(messages: [Message], hashing: Hashing, rows: [Size]) {
+  require is_crowd(messages, hashing, rows)
+  claim is_impossible(messages, hashing)
+
+  prove every probes: List<Probes> { not is_valid(messages, hashing, probes) } by {
+    if is_valid(messages, hashing, probes) {
+      prove every row in rows {
+        is_contested(messages, hashing, rows, hashing.slot_at(messages[row].id, probes[row]))
+      }
+
+      pigeonhole(
+        rows,
+        row => Int(hashing.slot_at(messages[row].id, probes[row])),
+        contested_slots(messages, hashing, rows),
+      )
+    }
+  }
+}
+
 // Whether these rows, in rising order, are messages that outnumber the slots that they can reach.
 pub fn check_crowded(messages: [Message], hashing: Hashing, rows: [Size]) -> Bool {
-  claim if result { is_impossible(messages, hashing) }
+  claim if result { is_crowd(messages, hashing, rows) }
 
   for at, row in rows {
     invariant every later in 0..at {
@@ -186,38 +231,44 @@ pub fn check_crowded(messages: [Message], hashing: Hashing, rows: [Size]) -> Boo
     if row >= messages.size or (at > 0 and rows[at - 1] >= row) { return false }
   }
 
-  slots = reachable_slots(messages, hashing, rows)
-  if slots.size >= rows.size { return false }
-  prove every probes: List<Probes> { not is_valid(messages, hashing, probes) } by {
-    if is_valid(messages, hashing, probes) {
-      pigeonhole(rows, row => hashing.slot_at(messages[row].id, probes[row]), slots.keys())
+  count_contested(messages, hashing, rows) < rows.size
+}
+
+pub fn count_contested(messages: [Message], hashing: Hashing, rows: [Size]) -> Size {
+  require every row in rows { row < messages.size }
+  claim result == contested_slots(messages, hashing, rows).size
+
+  var is_wanted = List.filled(hashing.size, false)
+  for at, row in rows {
+    invariant every slot, wanted in is_wanted {
+      wanted == any done in 0..at { can_take(messages[rows[done]], hashing, slot) }
     }
+
+    mark_choices(edit is_wanted, messages[row], hashing)
   }
 
-  true
+  prove every slot, wanted in is_wanted { wanted == is_contested(messages, hashing, rows, slot) }
+  prove every end in 0..=hashing.size {
+    is_wanted[..end].count(wanted => wanted)
+      == range_list(0, end).count(slot => is_contested(messages, hashing, rows, slot))
+  }
+
+  is_wanted.count(wanted => wanted)
 }
 
-// The slots that any of these messages may take, within its limit.
-pub fn reachable_slots(messages: [Message], hashing: Hashing, rows: [Size]) -> Set<Slot> {
-  require every row in rows { row < messages.size }
-  claim every row in rows { covers(result, messages[row], hashing, messages[row].limit) }
+fn mark_choices(edit is_wanted: [Bool], message: Message, hashing: Hashing) {
+  require is_wanted.size == hashing.size
+  claim every slot, wanted in is_wanted {
+    wanted == ((old is_wanted)[slot] or can_take(message, hashing, slot))
+  }
 
-  var slots = Set<Slot>()
-  for row in rows { add_reachable(edit slots, messages[row], hashing) }
+  for missed in 0..message.limit {
+    invariant every slot, wanted in is_wanted {
+      wanted
+        == ((old is_wanted)[slot]
+          or any probe in 1..=missed { hashing.slot_at(message.id, probe) == slot })
+    }
 
-  slots
-}
-
-fn add_reachable(edit slots: Set<Slot>, message: Message, hashing: Hashing) {
-  claim covers(slots, message, hashing, message.limit)
-  claim every slot in old slots { slots.has(slot) }
-
-  for missed in 0..message.limit { slots.add(hashing.slot_at(message.id, missed + 1)) }
-}
-
-// Whether the set has the slots of a message's first `depth` probes.
-spec fn covers(slots: Set<Slot>, message: Message, hashing: Hashing, depth: Int) -> Bool {
-  require depth <= message.limit
-
-  every probe in 1..=depth { slots.has(hashing.slot_at(message.id, probe)) }
+    is_wanted[hashing.slot_at(message.id, missed + 1)] = true
+  }
 }

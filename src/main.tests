@@ -3,6 +3,9 @@ import server/scenarios {
   CommandResult, check_all_or_nothing, check_concurrent, read_file, run_command, start_command,
   write_file,
 }
+import ./messages { Rate, id_text }
+import ./model { draw_messages }
+import ./probing { Hashing }
 
 const three_messages = """
   name,id,frequency,max_probes
@@ -53,6 +56,47 @@ test "a failure names a group and its slots" with scenarios {
       exit_code: 1,
       stderr: "All 3 messages compete for 2 slots, whatever the seed. Try more --slots.\n",
     }
+  })
+}
+
+fn write_list(messages: [Message]) {
+  lines = messages.map(
+    message => "{message.name},{message.id},{Rate.units(message.weight)},{message.limit}\n"
+  )
+  write_file("in.csv", "name,id,frequency,max_probes\n{lines.join("")}")
+}
+
+// The words of each line of a report's table, below its heading.
+fn table_lines(text: Str) -> List<List<Text>> {
+  lines = text.split_text("\n\n").get(1) else panic("a table follows the summary")
+  lines.lines()[1..].map(line => line.words().map(word => Text(word)))
+}
+
+test "a printed group, whatever its size, has fewer slots than members" with scenarios {
+  with_tool(() => {
+    var largest = 0
+    for seed in 0..12 {
+      messages = draw_messages(u64(seed), 30, [1, 2, 2, 2, 2, 2, 2, 3])
+      hashing = Hashing { size: 31, seed: u32(seed) }
+      write_list(messages)
+      outcome = run_command("in.csv --slots 31 --seeds 1 --first-seed {seed}")
+      expect outcome.exit_code == 1
+
+      var names = Set<Text>(), slots = Set<Text>()
+      for line in table_lines(outcome.stderr) {
+        message = messages.first_where(listed => listed.name == line[0]) else panic("it's listed")
+        choices = List.filled_by(message.limit, at => "{hashing.slot_at(message.id, at + 1)}")
+        expect line[1..] == [id_text(message.id), "{message.limit}"] + choices
+        names.add(message.name)
+        slots.extend(choices)
+      }
+
+      expect slots.size < names.size
+      expect outcome.stderr.contains("these {names.size} messages compete for {slots.size} slot")
+      largest = max(largest, names.size)
+    }
+
+    expect largest > 10
   })
 }
 

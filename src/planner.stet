@@ -1,7 +1,8 @@
 // Tries the seeds, and returns a checked answer for the best of them.
 import parallel
 import ./evidence {
-  check_cheapest, check_crowded, check_valid, is_cheapest, is_impossible, is_valid, weighted_cost,
+  check_cheapest, check_crowded, check_valid, crowd_rules_out_placement, is_cheapest, is_crowd,
+  is_impossible, is_valid, weighted_cost,
 }
 import ./messages { Message, Rate }
 import ./probing { Hashing, Probes, SlotCount }
@@ -22,8 +23,8 @@ pub fn plan(messages: [Message], size: SlotCount, seeds: Seeds) -> Outcome {
     found.slots.hashing.size == size and keeps_promises(found, messages)
   }
 
-  claim if result is :crowded(hashing, _) {
-    hashing.size == size and is_impossible(messages, hashing)
+  claim if result is :crowded(hashing, rows) {
+    hashing.size == size and is_crowd(messages, hashing, rows) and is_impossible(messages, hashing)
   }
 
   claim (result is :overfull) == (messages.size > size)
@@ -35,6 +36,7 @@ pub fn plan(messages: [Message], size: SlotCount, seeds: Seeds) -> Outcome {
     :placed(placement) => :planned(checked_plan(messages, hashing, placement))
     :crowded(crowd) => {
       if not check_crowded(messages, hashing, crowd.rows) { panic("the solver's crowd has room") }
+      proof crowd_rules_out_placement(messages, hashing, crowd.rows)
       :crowded(hashing, crowd.rows)
     }
   }

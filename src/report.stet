@@ -1,6 +1,6 @@
 // What the user reads about a plan, or about why there's none.
 import unicode
-import ./evidence { reachable_slots }
+import ./evidence { count_contested }
 import ./messages { Message, Rate, id_text }
 import ./planner { Plan, Seeds, total_cost }
 import ./probing { Hashing, SlotCount }
@@ -52,7 +52,7 @@ pub fn crowded(messages: [Message], hashing: Hashing, rows: [Size], seeds: Seeds
     lines.push([message.name, id_text(message.id), "{message.limit}", slots.join(" ")])
   }
 
-  contested = slots_text(reachable_slots(messages, hashing, rows).size)
+  contested = slots_text(count_contested(messages, hashing, rows))
   """
     No table of {slots_text(hashing.size)} meets every probe limit (tried {seeds_text(seeds)}).
     With seed {hashing.seed}, these {rows.size.with_commas()} messages compete for {contested}:
