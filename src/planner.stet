@@ -42,7 +42,7 @@ pub fn plan(messages: [Message], size: SlotCount, seeds: Seeds) -> Outcome {
   }
 }
 
-spec fn keeps_promises(found: Plan, messages: [Message]) -> Bool {
+pub spec fn keeps_promises(found: Plan, messages: [Message]) -> Bool {
   is_valid(messages, found.slots.hashing, found.probes)
     and is_cheapest(messages, found.slots.hashing, found.probes)
     and every row, message in messages {

@@ -78,6 +78,20 @@ pub fn Hashing.slot_at(self, id: u32, probe: Probes) -> Slot {
   (first.slot + (probe - 1) % @size * first.step) % @size
 }
 
+pub spec fn Cursor.is_at(self, hashing: Hashing, id: u32, probe: Int) -> Bool {
+  1 <= probe <= Int.max_value()
+    and @slot == hashing.slot_at(id, probe)
+    and @step == hashing.start(id).step
+    and @size == hashing.size
+}
+
+// So a cursor that advances stays on the sequence that `slot_at` defines.
+pub proof fn next_probe_is_one_step_on(hashing: Hashing, id: u32, probe: Probes) {
+  require probe < Int.max_value()
+  claim hashing.slot_at(id, probe + 1)
+    == (hashing.slot_at(id, probe) + hashing.start(id).step) % hashing.size
+}
+
 fn mix(word: u32) -> u32 {
   once = (word ^ (word >> 16)) *% first_multiplier
   twice = (once ^ (once >> 13)) *% second_multiplier

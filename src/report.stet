@@ -2,10 +2,13 @@
 import unicode
 import ./evidence { count_contested }
 import ./messages { Message, Rate, id_text }
-import ./planner { Plan, Seeds, total_cost }
+import ./planner { Plan, Seeds, keeps_promises, total_cost }
 import ./probing { Hashing, SlotCount }
+import ./slot_table { Entry, SlotTable }
 
 pub fn planned(messages: [Message], plan: Plan, seeds: Seeds) -> Text {
+  proved require keeps_promises(plan, messages)
+
   hashing = plan.slots.hashing
   worst = plan.slots.worst_rejection()
   """
@@ -27,6 +30,24 @@ fn cost_text(messages: [Message], plan: Plan) -> Text {
 }
 
 fn message_costs(messages: [Message], plan: Plan) -> Text {
+  proved require keeps_promises(plan, messages)
+
+  unicode.format_table(cost_lines(messages, plan), [
+    :left,
+    :right,
+    :right,
+    :right,
+    :right,
+    :right,
+    :right,
+  ])
+}
+
+fn cost_lines(messages: [Message], plan: Plan) -> List<List<Text>> {
+  proved require keeps_promises(plan, messages)
+  claim result.size == messages.size + 1
+  claim every row, message in messages { matches_table(result[row + 1], message, row, plan.slots) }
+
   var lines: List<List<Text>> = [["name", "id", "slot", "probes", "limit", "frequency", "cost"]]
   for row, message in messages {
     probes = plan.probes[row]
@@ -41,7 +62,23 @@ fn message_costs(messages: [Message], plan: Plan) -> Text {
     ])
   }
 
-  unicode.format_table(lines, [:left, :right, :right, :right, :right, :right, :right])
+  lines
+}
+
+// Whether a line gives the slot that holds the message, and what looking it up there takes.
+spec fn matches_table(line: [Text], message: Message, row: Size, built: SlotTable) -> Bool {
+  probes = built.lookup(message.id).probes
+  line.size == 7
+    and line[0] == message.name
+    and line[1] == id_text(message.id)
+    and (any slot, entry in built.slots {
+      entry == Entry { id: message.id, row } and line[2] == "{slot}"
+    })
+    and line[3] == "{probes}"
+    and line[4] == "{message.limit}"
+    and line[5] == rate_text(Rate.units(message.weight))
+    and message.weight * probes <= Int.max_value()
+    and line[6] == rate_text(Rate.units(message.weight * probes))
 }
 
 pub fn crowded(messages: [Message], hashing: Hashing, rows: [Size], seeds: Seeds) -> Text {

@@ -1,6 +1,6 @@
 // The constant table, and the lookup that the control unit runs on it.
 import ./messages { Message }
-import ./probing { Hashing, Probes }
+import ./probing { Hashing, Probes, next_probe_is_one_step_on }
 
 pub data Entry { id: u32, row: Size }
 
@@ -15,13 +15,18 @@ pub data Lookup { row: Size?, probes: Probes }
 
 pub fn SlotTable.lookup(self, id: u32) -> Lookup {
   claim result.probes <= @depth
-  claim if result.row is some(row) { @slots.has(Entry { id, row }) }
+  claim if result.row is some(row) {
+    @slots[@hashing.slot_at(id, result.probes)] == Entry { id, row }
+  }
 
   var cursor = @hashing.start(id)
   for probes in 1..=@depth {
+    invariant cursor.is_at(@hashing, id, probes)
+
     entry = @slots[cursor.slot] else return Lookup { row: none, probes }
     if entry.id == id { return Lookup { row: entry.row, probes } }
     cursor.advance()
+    proof if probes < @depth { next_probe_is_one_step_on(@hashing, id, probes) }
   }
 
   Lookup { row: none, probes: @depth }

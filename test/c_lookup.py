@@ -5,12 +5,13 @@ import random
 import re
 import shutil
 import subprocess
+from decimal import Decimal
 from pathlib import Path
 
-# Prints the row and the number of probes for each identifier on standard input.
+# Prints the row, the number of probes and the last slot read, for each identifier on standard input.
 DRIVER = r"""
 #include <stdio.h>
-static unsigned long probes;
+static unsigned long probes, last_slot;
 #include "counted.h"
 
 int main(void)
@@ -19,12 +20,14 @@ int main(void)
     while (scanf("%lu", &id) == 1) {
         probes = 0;
         long row = msg_lookup((uint32_t)id);
-        printf("%ld %lu\n", row, probes);
+        printf("%ld %lu %lu\n", row, probes, last_slot);
     }
     return 0;
 }
 """
+COUNTED_READ = "(probes++, last_slot = slot, msg_rows[slot])"
 COMPILE = "cc -std=c99 -O1 -Wall -Wextra -Wconversion -pedantic -Werror driver.c -o driver".split()
+FREQUENCIES = "0 0.001 0.125 1 2.5 10 50 100 1234.05".split()
 
 
 def run(command, stdin=""):
@@ -32,10 +35,10 @@ def run(command, stdin=""):
 
 
 def look_up(ids):
-    """Returns a (row, probes) for each identifier, from table.h with a counter on its reads."""
+    """Returns a (row, probes, slot) for each identifier, from table.h with its reads counted."""
     header = Path("table.h").read_text()
     assert header.count("msg_rows[slot]") == 1
-    Path("counted.h").write_text(header.replace("msg_rows[slot]", "(probes++, msg_rows[slot])"))
+    Path("counted.h").write_text(header.replace("msg_rows[slot]", COUNTED_READ))
     Path("driver.c").write_text(DRIVER)
     run(COMPILE)
     lines = run(["./driver"], "\n".join(map(str, ids))).splitlines()
@@ -46,13 +49,13 @@ def look_up(ids):
 def check(ids, slots, limit_choices):
     rng = random.Random(slots)
     limits = [rng.choice(limit_choices) for _ in ids]
-    frequencies = [rng.choice([0, 1, 10, 50, 100]) for _ in ids]
+    frequencies = [Decimal(rng.choice(FREQUENCIES)) for _ in ids]
     lines = [f"M{row},{id},{frequencies[row]},{limits[row]}\n" for row, id in enumerate(ids)]
     Path("in.csv").write_text("name,id,frequency,max_probes\n" + "".join(lines))
     options = f"in.csv -o table.h --slots {slots} --seeds 20".split()
     summary, listing = run([os.environ["PROGRAM"], *options]).replace(",", "").split("\n\n")
-    reported = [int(line.split()[3]) for line in listing.splitlines()[1:]]
-    cost = int(re.search(r"Weighted cost: +(\d+)", summary)[1])
+    reported = [line.split() for line in listing.splitlines()[1:]]
+    cost = Decimal(re.search(r"Weighted cost: +([\d.]+)", summary)[1])
     worst, worst_id = re.search(r"Worst rejection: +(\d+) probes? as for (\w+)", summary).groups()
 
     near_misses = {id ^ (1 << bit) for id in ids[:500] for bit in range(32)}
@@ -61,11 +64,17 @@ def check(ids, slots, limit_choices):
     answers = look_up([*ids, int(worst_id, 16), *unknown])
     found, rejected = answers[: len(ids)], answers[len(ids) :]
 
-    assert found == list(enumerate(reported))
-    assert all(probes <= limits[row] for row, probes in found)
-    assert sum(frequencies[row] * probes for row, probes in found) == cost
-    assert rejected[0] == (-1, int(worst))
-    assert all(row == -1 and probes <= int(worst) for row, probes in rejected)
+    assert [row for row, _, _ in found] == list(range(len(ids)))
+    assert len(reported) == len(ids)
+    for (row, probes, slot), (name, id, *numbers) in zip(found, reported):
+        limit, frequency = limits[row], frequencies[row]
+        assert probes <= limit
+        assert (name, int(id, 16)) == (f"M{row}", ids[row])
+        assert list(map(Decimal, numbers)) == [slot, probes, limit, frequency, frequency * probes]
+
+    assert sum(frequencies[row] * probes for row, probes, _ in found) == cost
+    assert rejected[0][:2] == (-1, int(worst))
+    assert all(row == -1 and probes <= int(worst) for row, probes, _ in rejected)
 
 
 def extended_ids(count):
