@@ -7,10 +7,17 @@ pub type Rate = Decimal(3)
 
 // A weight is a frequency in thousandths. The whole list may weigh this much, so that its cost
 // stays below 2^60 even if every message took a probe for every slot of the largest table.
-const max_weight = 1_000_000_000_000
+pub const max_weight = 1_000_000_000_000
 pub type Weight = Int where 0 <= it <= max_weight
 
 pub data Message { name: Text, id: u32, weight: Weight, limit: Probes }
+
+// What planning relies on: a lookup can tell the messages apart, and no cost overflows.
+pub spec fn is_plannable(messages: [Message]) -> Bool {
+  messages.all_distinct(message => message.id) and total_weight(messages) <= max_weight
+}
+
+pub spec fn total_weight(messages: [Message]) -> Int { messages.sum(message => message.weight) }
 
 pub fn id_text(id: u32) -> Text { "0x{Int(id).hex(3).upper_ascii()}" }
 
@@ -33,7 +40,8 @@ const columns: List<Text> = ["name", "id", "frequency", "max_probes"]
 
 // Returns the messages in the file's order. A message's position there is called its row.
 pub fn parse(text: Str) -> List<Message> {
-  claim if succeeds { 1 <= result.size <= max_slots }
+  claim if succeeds { 1 <= result.size <= max_slots and is_plannable(result) }
+  claim if succeeds { result.all_distinct(message => message.name) }
 
   var reader = csv.named_reader(text, csv.guess_separator(text))
   reader.rename_columns(name => name.trim().lower_ascii())
@@ -57,6 +65,10 @@ type Collected {
   ids: Set<u32> = Set(),
   weight: Weight = 0,
 } where messages.size <= max_slots
+  claim every message in @messages { @names.has(message.name) and @ids.has(message.id) }
+  claim @messages.all_distinct(message => message.name)
+  claim @messages.all_distinct(message => message.id)
+  claim @weight == total_weight(@messages)
 
 fn Collected.add(edit self, take message: Message) {
   if @names.has(message.name) { fail Problem.repeated_name }
