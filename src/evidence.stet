@@ -16,6 +16,19 @@ pub spec fn is_valid(messages: [Message], hashing: Hashing, probes: [Probes]) ->
     }
 }
 
+// A lookup stops at an empty slot, so each slot on the way to a message has to hold another one.
+pub spec fn has_no_gaps(messages: [Message], hashing: Hashing, probes: [Probes]) -> Bool {
+  probes.size == messages.size and every row, message in messages {
+    every earlier in 1..probes[row] {
+      any other in 0..messages.size {
+        other != row
+          and hashing.slot_at(messages[other].id, probes[other])
+            == hashing.slot_at(message.id, earlier)
+      }
+    }
+  }
+}
+
 pub spec fn weighted_cost(messages: [Message], probes: [Probes]) -> Int {
   range_list(0, messages.size).sum(row => messages[row].weight * probes[row])
 }

@@ -1,4 +1,5 @@
 // The constant table, and the lookup that the control unit runs on it.
+import ./evidence { has_no_gaps, is_valid }
 import ./messages { Message }
 import ./probing { Hashing, Probes, next_probe_is_one_step_on }
 
@@ -19,9 +20,16 @@ pub fn SlotTable.lookup(self, id: u32) -> Lookup {
     @slots[@hashing.slot_at(id, result.probes)] == Entry { id, row }
   }
 
+  claim every earlier in 1..result.probes { @is_passed(id, earlier) }
+  claim if result.row is none {
+    @slots[@hashing.slot_at(id, result.probes)] is none
+      or (result.probes == @depth and @is_passed(id, @depth))
+  }
+
   var cursor = @hashing.start(id)
   for probes in 1..=@depth {
     invariant cursor.is_at(@hashing, id, probes)
+    invariant every earlier in 1..probes { @is_passed(id, earlier) }
 
     entry = @slots[cursor.slot] else return Lookup { row: none, probes }
     if entry.id == id { return Lookup { row: entry.row, probes } }
@@ -32,13 +40,33 @@ pub fn SlotTable.lookup(self, id: u32) -> Lookup {
   Lookup { row: none, probes: @depth }
 }
 
+// Whether this probe finds another identifier, so that the lookup goes on.
+spec fn SlotTable.is_passed(self, id: u32, probe: Probes) -> Bool {
+  @slots[@hashing.slot_at(id, probe)] is some(entry) and entry.id != id
+}
+
 pub fn SlotTable.new(messages: [Message], hashing: Hashing, probes: [Probes]) -> SlotTable {
   require probes.size == messages.size
   claim result.hashing == hashing
   claim result.holds_only(messages)
+  claim if messages.all_distinct(message => message.id)
+      and is_valid(messages, hashing, probes)
+      and has_no_gaps(messages, hashing, probes) {
+    every row, message in messages {
+      result.lookup(message.id) == Lookup { row, probes: probes[row] }
+    }
+  }
 
   var slots: List<Entry?> = List.filled(hashing.size, none), depth: Probes = 1
   for row, message in messages {
+    invariant every done in 0..row { probes[done] <= depth }
+    invariant if is_valid(messages, hashing, probes) {
+      every done in 0..row {
+        slots[hashing.slot_at(messages[done].id, probes[done])]
+          == Entry { id: messages[done].id, row: done }
+      }
+    }
+
     slots[hashing.slot_at(message.id, probes[row])] = Entry { id: message.id, row }
     depth = max(depth, probes[row])
   }
