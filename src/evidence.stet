@@ -93,11 +93,50 @@ pub fn check_cheapest(
   true
 }
 
+// Suppose that each message paid for its probes and for its slot. These prices are fair if no
+// message could pay less elsewhere, and no empty slot has a price.
+pub spec fn is_fairly_priced(
+  messages: [Message],
+  hashing: Hashing,
+  probes: [Probes],
+  prices: [Int],
+) -> Bool {
+  probes.size == messages.size
+    and prices.size == hashing.size
+    and (every price in prices { price >= 0 })
+    and (every row, message in messages { pays_least(message, hashing, probes[row], prices) })
+    and every slot, price in prices {
+      price == 0
+        or any row, message in messages { hashing.slot_at(message.id, probes[row]) == slot }
+    }
+}
+
+// A rival pays as much in all, and no more for its slots, so it can't save on probes.
+pub proof fn fair_prices_show_cheapest(
+  messages: [Message],
+  hashing: Hashing,
+  probes: [Probes],
+  prices: [Int],
+) {
+  require is_valid(messages, hashing, probes), is_fairly_priced(messages, hashing, probes, prices)
+  claim is_cheapest(messages, hashing, probes)
+
+  rent_covers_prices(messages, hashing, probes, prices, messages.size)
+  prove every rival: List<Probes> {
+    if is_valid(messages, hashing, rival) {
+      weighted_cost(messages, probes) <= weighted_cost(messages, rival)
+    }
+  } by {
+    rival_pays_as_much(messages, hashing, probes, rival, prices, messages.size)
+    rent_is_within_prices(messages, hashing, rival, prices, messages.size)
+  }
+}
+
 spec fn payment(message: Message, hashing: Hashing, probe: Probes, prices: [Int]) -> Int {
   message.weight * probe + prices[hashing.slot_at(message.id, probe)]
 }
 
-spec fn pays_least(message: Message, hashing: Hashing, chosen: Probes, prices: [Int]) -> Bool {
+pub spec fn pays_least(message: Message, hashing: Hashing, chosen: Probes, prices: [Int]) -> Bool {
   every probe in 1..=message.limit {
     payment(message, hashing, chosen, prices) <= payment(message, hashing, probe, prices)
   }
@@ -176,6 +215,34 @@ proof fn rent_is_within_prices(
     last = count - 1
     others = prices.with_item_at(hashing.slot_at(messages[last].id, probes[last]), 0)
     rent_is_within_prices(messages, hashing, probes, others, last)
+    prove every earlier in 0..=last {
+      rent(messages, hashing, probes, others, earlier)
+        == rent(messages, hashing, probes, prices, earlier)
+    }
+  }
+}
+
+// A placement that takes every slot with a price pays all the prices.
+proof fn rent_covers_prices(
+  messages: [Message],
+  hashing: Hashing,
+  probes: [Probes],
+  prices: [Int],
+  count: Int,
+) {
+  require 0 <= count <= messages.size, is_valid(messages, hashing, probes)
+  require prices.size == hashing.size
+  require every slot, price in prices {
+    price == 0 or any row in 0..count { hashing.slot_at(messages[row].id, probes[row]) == slot }
+  }
+
+  claim rent(messages, hashing, probes, prices, count) == prices.sum()
+  decreases count
+
+  if count > 0 {
+    last = count - 1
+    others = prices.with_item_at(hashing.slot_at(messages[last].id, probes[last]), 0)
+    rent_covers_prices(messages, hashing, probes, others, last)
     prove every earlier in 0..=last {
       rent(messages, hashing, probes, others, earlier)
         == rent(messages, hashing, probes, prices, earlier)

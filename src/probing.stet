@@ -92,6 +92,10 @@ pub proof fn next_probe_is_one_step_on(hashing: Hashing, id: u32, probe: Probes)
     == (hashing.slot_at(id, probe) + hashing.start(id).step) % hashing.size
 }
 
+pub proof fn sequence_repeats(hashing: Hashing, id: u32, probe: Probes) {
+  claim hashing.slot_at(id, probe) == hashing.slot_at(id, (probe - 1) % hashing.size + 1)
+}
+
 fn mix(word: u32) -> u32 {
   once = (word ^ (word >> 16)) *% first_multiplier
   twice = (once ^ (once >> 13)) *% second_multiplier
