@@ -280,6 +280,39 @@ pub spec fn is_crowd(messages: [Message], hashing: Hashing, rows: [Size]) -> Boo
     and contested_slots(messages, hashing, rows).size < rows.size
 }
 
+pub proof fn few_slots_make_crowd(
+  messages: [Message],
+  hashing: Hashing,
+  rows: [Size],
+  slots: [Slot],
+) {
+  require every row in rows { row < messages.size }
+  require rows.all_distinct(row => row), slots.size < rows.size
+  require every row in rows {
+    every slot in 0..hashing.size {
+      if can_take(messages[row], hashing, slot) { slots.has(slot) }
+    }
+  }
+
+  claim is_crowd(messages, hashing, rows)
+
+  pigeonhole(contested_slots(messages, hashing, rows), slot => slot, slots.map(slot => Int(slot)))
+}
+
+pub proof fn crowd_ignores_order(
+  messages: [Message],
+  hashing: Hashing,
+  rows: [Size],
+  others: [Size],
+) {
+  require is_crowd(messages, hashing, rows), is_permutation(others, rows)
+  claim is_crowd(messages, hashing, others)
+
+  prove every slot in 0..hashing.size {
+    is_contested(messages, hashing, others, slot) == is_contested(messages, hashing, rows, slot)
+  }
+}
+
 pub proof fn crowd_rules_out_placement(messages: [Message], hashing: Hashing, rows: [Size]) {
   require is_crowd(messages, hashing, rows)
   claim is_impossible(messages, hashing)

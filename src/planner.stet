@@ -4,10 +4,10 @@ import ./evidence {
   check_cheapest, check_crowded, check_valid, crowd_rules_out_placement, is_cheapest, is_crowd,
   is_impossible, is_valid, weighted_cost,
 }
-import ./messages { Message, Rate }
+import ./messages { Message, Rate, is_plannable }
 import ./probing { Hashing, Probes, SlotCount }
 import ./slot_table { Lookup, SlotTable }
-import ./solver { Placement, insertion_order, solve }
+import ./solver { Placement, insertion_order, is_order, solve }
 
 pub data Seeds { first: u32, last: u32 } where first <= last
 
@@ -19,6 +19,7 @@ pub type Outcome =
   | overfull  // There are more messages than slots, so no seed can help.
 
 pub fn plan(messages: [Message], size: SlotCount, seeds: Seeds) -> Outcome {
+  proved require is_plannable(messages)
   claim if result is :planned(found) {
     found.slots.hashing.size == size and keeps_promises(found, messages)
   }
@@ -81,6 +82,8 @@ data Score { unplaced: Int = 0, cost: Rate = 0, depth: Int = 0, seed: u32 }
 Score is Ordered
 
 fn score(messages: [Message], order: [Size], hashing: Hashing) -> Score {
+  proved require is_plannable(messages) and is_order(order, messages.size)
+
   match solve(messages, order, hashing) {
     :crowded(crowd) => Score { unplaced: messages.size - crowd.placed_before, seed: hashing.seed }
     :placed(placement) => Score {
@@ -95,6 +98,8 @@ fn score(messages: [Message], order: [Size], hashing: Hashing) -> Score {
 const batches = 256
 
 fn best_seed(messages: [Message], order: [Size], size: SlotCount, seeds: Seeds) -> u32 {
+  proved require is_plannable(messages) and is_order(order, messages.size)
+
   if seeds.first == seeds.last { return seeds.first }
   worse_than_any = Score { unplaced: Int.max_value(), seed: seeds.first }
   winner = parallel.fold(

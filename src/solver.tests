@@ -22,6 +22,13 @@ test "small tables cost what trying every placement does" (draw: u64, seed: u32)
   }
 }
 
+test "a sequence that misses some slots isn't walked in circles" (draw: u64, seed: u32) {
+  messages = draw_messages(draw, 6, [Int.max_value()])
+  hashing = Hashing { size: 6, seed }
+  one_round = messages.map(message => Message { ..message, limit: 6 })
+  expect solved_cost(messages, hashing) == lowest_cost(one_round, hashing)
+}
+
 test "larger and full tables cost what a matrix solver finds" (draw: u64, seed: u32) {
   for (count, size) in [(32, 32), (40, 47)] {
     hashing = Hashing { size, seed }
