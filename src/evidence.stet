@@ -1,5 +1,5 @@
-// What a valid and a cheapest placement are, and proved checks of the solver's answers. The solver
-// itself isn't trusted.
+// What a valid placement, a cheapest one and a crowd are, in the spec's terms, and the evidence
+// that shows each. Nothing here depends on how the solver works.
 import ./messages { Message }
 import ./probing { Hashing, Probes, Slot }
 
@@ -39,58 +39,6 @@ pub spec fn is_cheapest(messages: [Message], hashing: Hashing, probes: [Probes])
       weighted_cost(messages, probes) <= weighted_cost(messages, rival)
     }
   }
-}
-
-pub fn check_valid(messages: [Message], hashing: Hashing, probes: [Probes]) -> Bool {
-  claim if result { is_valid(messages, hashing, probes) }
-
-  if probes.size != messages.size { return false }
-  var is_taken = List.filled(hashing.size, false)
-  for row, message in messages {
-    invariant every done in 0..row { is_taken[hashing.slot_at(messages[done].id, probes[done])] }
-    invariant is_valid(messages[..row], hashing, probes[..row])
-
-    slot = hashing.slot_at(message.id, probes[row])
-    if probes[row] > message.limit or is_taken[slot] { return false }
-    is_taken[slot] = true
-  }
-
-  true
-}
-
-// Suppose that each message paid for its probes and for its slot. If none could pay less elsewhere,
-// and together they already pay for every slot that has a price, then no rival saves on probes.
-pub fn check_cheapest(
-  messages: [Message],
-  hashing: Hashing,
-  probes: [Probes],
-  prices: [Int],
-) -> Bool {
-  require probes.size == messages.size
-  claim if result { is_cheapest(messages, hashing, probes) }
-
-  if prices.size != hashing.size or prices.any(price => price < 0) { return false }
-  var unpaid: i128 = 0
-  for price in prices { unpaid += price }
-
-  for row, message in messages {
-    invariant unpaid == prices.sum() - rent(messages, hashing, probes, prices, row)
-
-    if not check_pays_least(message, hashing, probes[row], prices) { return false }
-    unpaid -= prices[hashing.slot_at(message.id, probes[row])]
-  }
-
-  if unpaid != 0 { return false }
-  prove every rival: List<Probes> {
-    if is_valid(messages, hashing, rival) {
-      weighted_cost(messages, probes) <= weighted_cost(messages, rival)
-    }
-  } by {
-    rival_pays_as_much(messages, hashing, probes, rival, prices, messages.size)
-    rent_is_within_prices(messages, hashing, rival, prices, messages.size)
-  }
-
-  true
 }
 
 // Suppose that each message paid for its probes and for its slot. These prices are fair if no
@@ -140,21 +88,6 @@ pub spec fn pays_least(message: Message, hashing: Hashing, chosen: Probes, price
   every probe in 1..=message.limit {
     payment(message, hashing, chosen, prices) <= payment(message, hashing, probe, prices)
   }
-}
-
-fn check_pays_least(message: Message, hashing: Hashing, chosen: Probes, prices: [Int]) -> Bool {
-  require prices.size == hashing.size
-  proved require every price in prices { price >= 0 }
-  claim if result { pays_least(message, hashing, chosen, prices) }
-
-  paid = message.weight * chosen + prices[hashing.slot_at(message.id, chosen)]
-  for missed in 0..message.limit {
-    unpriced = message.weight * (missed + 1)
-    if unpriced >= paid { return true }  // Later probes only cost more.
-    if unpriced + prices[hashing.slot_at(message.id, missed + 1)] < paid { return false }
-  }
-
-  true
 }
 
 // What the first `count` messages pay for their slots.
@@ -332,21 +265,6 @@ pub proof fn crowd_rules_out_placement(messages: [Message], hashing: Hashing, ro
   }
 }
 
-// Whether these rows, in rising order, are messages that outnumber the slots that they can reach.
-pub fn check_crowded(messages: [Message], hashing: Hashing, rows: [Size]) -> Bool {
-  claim if result { is_crowd(messages, hashing, rows) }
-
-  for at, row in rows {
-    invariant every later in 0..at {
-      rows[later] < messages.size and every earlier in 0..later { rows[earlier] < rows[later] }
-    }
-
-    if row >= messages.size or (at > 0 and rows[at - 1] >= row) { return false }
-  }
-
-  count_contested(messages, hashing, rows) < rows.size
-}
-
 pub fn count_contested(messages: [Message], hashing: Hashing, rows: [Size]) -> Size {
   require every row in rows { row < messages.size }
   claim result == contested_slots(messages, hashing, rows).size
@@ -384,4 +302,24 @@ fn mark_choices(edit is_wanted: [Bool], message: Message, hashing: Hashing) {
 
     is_wanted[hashing.slot_at(message.id, missed + 1)] = true
   }
+}
+
+// The definitions above, tried on two messages that have the same sequence in a table of two slots.
+pub proof fn definitions_fit_example(frequent: Message, rare: Message) {
+  require frequent.id == rare.id,
+    frequent.weight > rare.weight,
+    frequent.limit == 2,
+    rare.limit == 2
+
+  spec rivals = [frequent, rare]
+  spec two_slots = Hashing { size: 2, seed: 0 }
+  claim is_valid(rivals, two_slots, [1, 2]) and is_valid(rivals, two_slots, [2, 1])
+  claim not is_valid(rivals, two_slots, [1, 1])  // They share a slot.
+  claim not is_valid(rivals, two_slots, [2, 3])  // A limit is broken.
+  claim not is_valid(rivals, two_slots, [1])     // A message is missing.
+  claim not is_cheapest(rivals, two_slots, [2, 1])
+
+  // A crowd can't be empty, or padded with repeated or missing messages.
+  claim not is_crowd(rivals, two_slots, [])
+  claim every extra: Size { not is_crowd(rivals, two_slots, [0, 1, extra]) }
 }

@@ -1,13 +1,12 @@
-// Tries the seeds, and returns a checked answer for the best of them.
+// Tries the seeds, and returns the answer for the best of them.
 import parallel
 import ./evidence {
-  check_cheapest, check_crowded, check_valid, crowd_rules_out_placement, is_cheapest, is_crowd,
-  is_impossible, is_valid, weighted_cost,
+  crowd_rules_out_placement, is_cheapest, is_crowd, is_impossible, is_valid, weighted_cost,
 }
 import ./messages { Message, Rate, is_plannable }
 import ./probing { Hashing, Probes, SlotCount }
 import ./slot_table { Lookup, SlotTable }
-import ./solver { Placement, insertion_order, is_order, solve }
+import ./solver { insertion_order, is_order, solve }
 
 pub data Seeds { first: u32, last: u32 } where first <= last
 
@@ -34,9 +33,8 @@ pub fn plan(messages: [Message], size: SlotCount, seeds: Seeds) -> Outcome {
   order = insertion_order(messages)
   hashing = Hashing { size, seed: best_seed(messages, order, size, seeds) }
   match solve(messages, order, hashing) {
-    :placed(placement) => :planned(checked_plan(messages, hashing, placement))
+    :placed(probes) => :planned(Plan { slots: SlotTable(messages, hashing, probes), probes })
     :crowded(crowd) => {
-      if not check_crowded(messages, hashing, crowd.rows) { panic("the solver's crowd has room") }
       proof crowd_rules_out_placement(messages, hashing, crowd.rows)
       :crowded(hashing, crowd.rows)
     }
@@ -53,17 +51,6 @@ pub spec fn keeps_promises(found: Plan, messages: [Message]) -> Bool {
     and every id: u32 {
       messages.any(message => message.id == id) or found.slots.lookup(id).row is none
     }
-}
-
-fn checked_plan(messages: [Message], hashing: Hashing, placement: Placement) -> Plan {
-  claim result.slots.hashing == hashing and keeps_promises(result, messages)
-
-  Placement { probes, prices } = placement
-  if not check_valid(messages, hashing, probes) { panic("the placement isn't valid") }
-  if not check_cheapest(messages, hashing, probes, prices) { panic("the placement isn't cheapest") }
-  slots = SlotTable(messages, hashing, probes)
-  if not slots.finds_all(messages, probes) { panic("the table loses a message") }
-  Plan { slots, probes }
 }
 
 // The probes that all the messages take together, in the frequencies' unit of time.
@@ -86,9 +73,9 @@ fn score(messages: [Message], order: [Size], hashing: Hashing) -> Score {
 
   match solve(messages, order, hashing) {
     :crowded(crowd) => Score { unplaced: messages.size - crowd.placed_before, seed: hashing.seed }
-    :placed(placement) => Score {
-      cost: total_cost(messages, placement.probes),
-      depth: placement.probes.max() else 1,
+    :placed(probes) => Score {
+      cost: total_cost(messages, probes),
+      depth: probes.max() else 1,
       seed: hashing.seed,
     }
   }

@@ -83,20 +83,6 @@ spec fn is_listed_or_empty(slot: Entry?, messages: [Message]) -> Bool {
   entry.row < messages.size and messages[entry.row].id == entry.id
 }
 
-// Whether looking up each message finds that message, with exactly the planned number of probes.
-pub fn SlotTable.finds_all(self, messages: [Message], probes: [Probes]) -> Bool {
-  require probes.size == messages.size
-  claim if result {
-    every row, message in messages { @lookup(message.id) == Lookup { row, probes: probes[row] } }
-  }
-
-  for row, message in messages {
-    if @lookup(message.id) != (Lookup { row, probes: probes[row] }) { return false }
-  }
-
-  true
-}
-
 pub data Rejection { id: u32, probes: Probes }
 
 // The lowest of the unknown identifiers that take the longest to reject. This could try all 2^32,

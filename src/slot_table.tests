@@ -5,9 +5,11 @@ test "a lookup agrees with searching the list" (draw: u64, seed: u32, stranger: 
   for (count, size) in [(1, 1), (1, 2), (16, 16), (18, 23)] {
     messages = draw_messages(draw, count, [2, 5, 30])
     hashing = Hashing { size, seed }
-    :placed(placement) = solve(messages, insertion_order(messages), hashing) else continue
-    built = SlotTable(messages, hashing, placement.probes)
-    expect built.finds_all(messages, placement.probes)
+    :placed(probes) = solve(messages, insertion_order(messages), hashing) else continue
+    built = SlotTable(messages, hashing, probes)
+    for row, message in messages {
+      expect built.lookup(message.id) == Lookup { row, probes: probes[row] }
+    }
 
     worst = built.worst_rejection()
     expect not messages.any(message => message.id == worst.id)
@@ -20,5 +22,5 @@ test "a lookup agrees with searching the list" (draw: u64, seed: u32, stranger: 
 
 test "a message behind an empty slot isn't found" {
   messages = draw_messages(1, 1, [2])
-  expect not SlotTable(messages, Hashing { size: 4, seed: 0 }, [2]).finds_all(messages, [2])
+  expect SlotTable(messages, Hashing { size: 4, seed: 0 }, [2]).lookup(messages[0].id).row is none
 }

@@ -18,9 +18,6 @@ import ./evidence {
 import ./messages { Message, max_weight, total_weight }
 import ./probing { Hashing, Probes, Slot, max_slots, next_probe_is_one_step_on, sequence_repeats }
 
-// The probe that finds each message, and each slot's price, which is the evidence of lowest cost.
-pub data Placement { probes: List<Probes>, prices: List<Int> }
-
 // Messages whose limits let them reach fewer slots than they need. Without any one of them, the
 // others would fit.
 pub data Crowd {
@@ -28,7 +25,8 @@ pub data Crowd {
   placed_before: Size,  // How many messages had been placed when the last of these didn't fit.
 }
 
-pub type Solution = placed(Placement) | crowded(Crowd)
+// A placement is the probe that finds each message.
+pub type Solution = placed(probes: List<Probes>) | crowded(Crowd)
 
 // The urgent messages go first, so that a seed that can't work is found out early. The order has no
 // effect on the cost.
@@ -50,9 +48,9 @@ pub fn solve(messages: [Message], order: [Size], hashing: Hashing) -> Solution {
   require order.size == messages.size <= hashing.size
   proved require is_order(order, messages.size) and total_weight(messages) <= max_weight
   claim match result {
-    :placed(placement) => is_valid(messages, hashing, placement.probes)
-      and has_no_gaps(messages, hashing, placement.probes)
-      and is_cheapest(messages, hashing, placement.probes)
+    :placed(probes) => is_valid(messages, hashing, probes)
+      and has_no_gaps(messages, hashing, probes)
+      and is_cheapest(messages, hashing, probes)
     :crowded(crowd) =>
       is_crowd(messages, hashing, crowd.rows) and crowd.placed_before < messages.size
   }
@@ -87,7 +85,7 @@ pub fn solve(messages: [Message], order: [Size], hashing: Hashing) -> Solution {
     fair_prices_show_cheapest(messages, hashing, solver.probes, prices)
   }
 
-  :placed(Placement { prices: solver.cells.map(cell => cell.price), probes: solver.probes })
+  :placed(solver.probes)
 }
 
 const unreached = Int.max_value()

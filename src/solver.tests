@@ -1,13 +1,14 @@
+import ./evidence { count_contested }
 import ./model { draw_messages, lowest_cost, lowest_cost_by_matrix }
 
 // Solves, expects any placement to be valid, and returns its cost.
 fn solved_cost(messages: [Message], hashing: Hashing) -> Int? {
-  :placed(placement) = solve(messages, insertion_order(messages), hashing) else return none
+  :placed(probes) = solve(messages, insertion_order(messages), hashing) else return none
   var taken = Set<Int>(), cost = 0
   for row, message in messages {
-    expect placement.probes[row] <= message.limit
-    taken.add(hashing.slot_at(message.id, placement.probes[row]))
-    cost += message.weight * placement.probes[row]
+    expect probes[row] <= message.limit
+    taken.add(hashing.slot_at(message.id, probes[row]))
+    cost += message.weight * probes[row]
   }
 
   expect taken.size == messages.size
@@ -60,4 +61,12 @@ test "the largest limit and weights don't overflow" {
   var messages = draw_messages(1, 64, [Int.max_value()])
   for edit message in messages { message.weight *= 15_000_000 }
   expect solved_cost(messages, Hashing { size: 64, seed: 0 }) is not none
+}
+
+test "a large crowd has one member more than it has slots" (draw: u64, seed: u32) {
+  messages = draw_messages(draw, 30, [1, 2, 2, 2, 3])
+  hashing = Hashing { size: 31, seed }
+  :crowded(crowd) = solve(messages, insertion_order(messages), hashing) else return
+  expect count_contested(messages, hashing, crowd.rows) == crowd.rows.size - 1
+  expect count_contested(messages, hashing, crowd.rows[1..]) == crowd.rows.size - 1
 }
