@@ -33,12 +33,15 @@ pub spec fn weighted_cost(messages: [Message], probes: [Probes]) -> Int {
   range_list(0, messages.size).sum(row => messages[row].weight * probes[row])
 }
 
-pub spec fn is_cheapest(messages: [Message], hashing: Hashing, probes: [Probes]) -> Bool {
+// Whether no valid placement costs less than this.
+pub spec fn costs_at_least(messages: [Message], hashing: Hashing, cost: Int) -> Bool {
   every rival: List<Probes> {
-    if is_valid(messages, hashing, rival) {
-      weighted_cost(messages, probes) <= weighted_cost(messages, rival)
-    }
+    if is_valid(messages, hashing, rival) { cost <= weighted_cost(messages, rival) }
   }
+}
+
+pub spec fn is_cheapest(messages: [Message], hashing: Hashing, probes: [Probes]) -> Bool {
+  costs_at_least(messages, hashing, weighted_cost(messages, probes))
 }
 
 // Suppose that each message paid for its probes and for its slot. These prices are fair if no

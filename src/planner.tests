@@ -19,6 +19,45 @@ test "the plan is the cheapest of any seed, and exists if any seed has one" (
   }
 }
 
+test "one working seed is found among hundreds that fail, at either end of them" {
+  messages = draw_messages(1, 8, [1])
+  working = List
+    .filled_by(5000, seed => u32(seed))
+    .filter(seed => lowest_cost(messages, Hashing { size: 8, seed }) is not none)
+  var longest_gap = 0
+  for at in 1..working.size {
+    (before, after) = (working[at - 1], working[at])
+    if after == before + 1 { continue }
+    expect plan(messages, 8, Seeds { first: before + 1, last: after - 1 }) is :crowded(_, _)
+    expect chosen_seed(messages, 8, before + 1, after) == after
+    expect chosen_seed(messages, 8, before, after - 1) == before
+    expect chosen_seed(messages, 8, before, after) == before
+    longest_gap = max(longest_gap, after - before)
+  }
+
+  expect longest_gap > 2 * batches
+}
+
+fn chosen_seed(messages: [Message], size: SlotCount, first: u32, last: u32) -> u32? {
+  :planned(found) = plan(messages, size, Seeds { first, last }) else return none
+  found.slots.hashing.seed
+}
+
+test "among a thousand seeds, cost comes first, then depth, and then the lower seed" {
+  var messages = draw_messages(each(1, 2, 3), 13, [16])
+  for row, edit message in messages {
+    message.weight = if row < 9 { 1 } else { 0 }
+  }
+
+  ranking = List.filled_by(1000, seed => {
+    seeds = Seeds { first: u32(seed), last: u32(seed) }
+    :planned(found) = plan(messages, 16, seeds) else panic("no limit is tight")
+    (total_cost(messages, found.probes).units, Int(found.slots.depth), u32(seed))
+  })
+
+  expect chosen_seed(messages, 16, 0, 999) == ranking.sorted()[0].2
+}
+
 fn planned_table(messages: [Message], first: u32, last: u32) -> SlotTable {
   :planned(found) = plan(messages, 16, Seeds { first, last }) else panic("no limit is tight")
   found.slots

@@ -1,13 +1,13 @@
 // What the user reads about a plan, or about why there's none.
 import unicode
 import ./evidence { count_contested }
-import ./messages { Message, Rate, id_text }
+import ./messages { Message, Rate, id_text, is_plannable }
 import ./planner { Plan, Seeds, keeps_promises, total_cost }
 import ./probing { Hashing, SlotCount }
 import ./slot_table { Entry, SlotTable }
 
 pub fn planned(messages: [Message], plan: Plan, seeds: Seeds) -> Text {
-  proved require keeps_promises(plan, messages)
+  proved require is_plannable(messages) and keeps_promises(plan, messages)
 
   hashing = plan.slots.hashing
   worst = plan.slots.worst_rejection()
@@ -22,6 +22,8 @@ pub fn planned(messages: [Message], plan: Plan, seeds: Seeds) -> Text {
 }
 
 fn cost_text(messages: [Message], plan: Plan) -> Text {
+  proved require is_plannable(messages) and keeps_promises(plan, messages)
+
   cost = total_cost(messages, plan.probes)
   weight = messages.sum(message => Int(message.weight))
   if weight == 0 { return rate_text(cost) }

@@ -51,6 +51,7 @@ pub fn solve(messages: [Message], order: [Size], hashing: Hashing) -> Solution {
     :placed(probes) => is_valid(messages, hashing, probes)
       and has_no_gaps(messages, hashing, probes)
       and is_cheapest(messages, hashing, probes)
+      and every probe in probes { probe <= hashing.size }
     :crowded(crowd) =>
       is_crowd(messages, hashing, crowd.rows) and crowd.placed_before < messages.size
   }

@@ -71,6 +71,7 @@ proof fn full_table_is_best(solver: Solver, prices: [Int]) {
   require solver.is_at_rest(), every row in 0..solver.messages.size { solver.is_placed(row) }
   require prices == solver.cells.map(cell => cell.price)
   claim is_valid(solver.messages, solver.hashing, solver.probes)
+  claim every probe in solver.probes { probe <= solver.hashing.size }
   claim has_no_gaps(solver.messages, solver.hashing, solver.probes)
   claim is_fairly_priced(solver.messages, solver.hashing, solver.probes, prices)
 
