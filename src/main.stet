@@ -24,6 +24,15 @@ Options is cli.Cli { input as "MESSAGES", out as "-o --out" }
 type TableSize = Int where is_table_size(it), "must be a power of two or a prime, up to 1048576"
 type SeedCount = Int where 1 <= it <= 1 << 32
 
+// The only write is the all-or-nothing save of the header, and only to a file that isn't the list.
+claim never uses files except [files.read, io.save_or_print]
+
+claim before io.save_or_print(out, _) {
+  any io.read_text(input, _) returned _ {
+    out is some(path) and io.is_same_file(input, path) returned false
+  }
+}
+
 type Failure = no_table(explanation: Text) | bad_input(Text) | lost_output(Text)
 
 fn read_messages(file: cli.File) -> List<Message> {
@@ -50,6 +59,33 @@ fn save_header(out: cli.File, header: Str) {
 }
 
 fn run(options: Options) {
+  // It plans once, for the list that was read and the size and seeds that were asked for.
+  claim planner.plan.calls.size <= 1
+  claim before planner.plan(list, size, seeds) {
+    read_messages(options.input) returned list
+      and size == (options.slots else default_size(list.size))
+      and seeds.first == options.first_seed
+      and seeds.last - seeds.first + 1 == options.seeds
+  }
+
+  // The header and the reports are all made from that answer, unchanged.
+  claim before c_header.render(list, built, _) {
+    any planner.plan(planned_list, _, _) returned outcome {
+      planned_list == list and outcome is :planned(found) and found.slots == built
+    }
+  }
+
+  claim before save_header(_, header) { c_header.render returned header }
+  claim before report.planned(list, found, seeds) {
+    planner.plan(list, _, seeds) returned :planned(found)
+  }
+
+  claim before report.crowded(list, hashing, rows, seeds) {
+    planner.plan(list, _, seeds) returned :crowded(hashing, rows)
+  }
+
+  claim if succeeds and options.out is some(out) { save_header(out, _) returned _ }
+
   messages = read_messages(options.input)
   if options.out is some(out) { refuse_overwriting(options.input, out) }
 

@@ -36,6 +36,16 @@ test "an urgent message goes before a frequent one, and the report gives the cos
   })
 }
 
+const chassis: [u8] = embed "../examples/chassis.csv"
+
+test "by default, the README's example gets the best of a thousand seeds" with scenarios {
+  with_tool(() => {
+    write_file("in.csv", chassis)
+    expect run_command("in.csv --slots 16").stdout
+      .contains("358 (tried seeds 0 to 999)\nWeighted cost:    609.6 (1.010 probes per arrival)\n")
+  })
+}
+
 test "a failure names a group and its slots" with scenarios {
   stderr = """
     No table of 3 slots meets every probe limit (tried only seed 2).

@@ -25,6 +25,18 @@ expect_text out '2 messages in 4 slots'
 expect_exit 1 "$PROGRAM" in.csv --slots 1
 expect_text err 'All 2 messages compete for 1 slot'
 
+# The message list is recognized under its other names too.
+cp in.csv original.csv
+ln -s in.csv soft.h
+ln in.csv hard.h
+for link in soft.h hard.h; do
+  expect_exit 2 "$PROGRAM" in.csv -o "$link"
+  expect_text err 'would overwrite the message list'
+  expect_exit 2 "$PROGRAM" "$link" -o in.csv
+  expect_text err 'would overwrite the message list'
+done
+cmp in.csv original.csv
+
 expect_exit 2 "$PROGRAM" missing
 expect_text err 'no such file or folder'
 
