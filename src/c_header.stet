@@ -13,6 +13,9 @@ fn is_prefix(text: Str) -> Bool {
 }
 
 pub fn render(messages: [Message], built: SlotTable, prefix: Prefix) -> Text {
+  proved require built.holds_only(messages)
+  claim never panics
+
   """
     /* Written by slotplan. Don't edit it: change the message list, and plan again.
        To repeat it: --slots {built.hashing.size} --first-seed {built.hashing.seed} --seeds 1 --prefix {prefix} */

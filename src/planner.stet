@@ -67,6 +67,8 @@ pub fn plan(messages: [Message], size: SlotCount, seeds: Seeds) -> Outcome {
 pub spec fn keeps_promises(found: Plan, messages: [Message]) -> Bool {
   is_valid(messages, found.slots.hashing, found.probes)
     and is_cheapest(messages, found.slots.hashing, found.probes)
+    and found.slots.holds_only(messages)
+    and found.slots.depth == (found.probes.max() else 1)
     and (every probe in found.probes { probe <= found.slots.hashing.size })
     and every row, message in messages {
       found.slots.lookup(message.id) == Lookup { row, probes: found.probes[row] }

@@ -1,6 +1,6 @@
 // What the user reads about a plan, or about why there's none.
 import unicode
-import ./evidence { count_contested }
+import ./evidence { count_contested, is_crowd }
 import ./messages { Message, Rate, id_text, is_plannable }
 import ./planner { Plan, Seeds, keeps_promises, total_cost }
 import ./probing { Hashing, SlotCount }
@@ -8,6 +8,7 @@ import ./slot_table { Entry, SlotTable }
 
 pub fn planned(messages: [Message], plan: Plan, seeds: Seeds) -> Text {
   proved require is_plannable(messages) and keeps_promises(plan, messages)
+  claim never panics
 
   hashing = plan.slots.hashing
   worst = plan.slots.worst_rejection()
@@ -84,6 +85,9 @@ spec fn matches_table(line: [Text], message: Message, row: Size, built: SlotTabl
 }
 
 pub fn crowded(messages: [Message], hashing: Hashing, rows: [Size], seeds: Seeds) -> Text {
+  proved require is_crowd(messages, hashing, rows)
+  claim never panics
+
   var lines: List<List<Text>> = [["name", "id", "limit", "slots within the limit"]]
   for row in rows {
     message = messages[row]

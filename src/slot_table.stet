@@ -49,6 +49,7 @@ pub fn SlotTable.new(messages: [Message], hashing: Hashing, probes: [Probes]) ->
   require probes.size == messages.size
   claim result.hashing == hashing
   claim result.holds_only(messages)
+  claim result.depth == (probes.max() else 1)
   claim if messages.all_distinct(message => message.id)
       and is_valid(messages, hashing, probes)
       and has_no_gaps(messages, hashing, probes) {
@@ -94,8 +95,13 @@ pub fn SlotTable.worst_rejection(self) -> Rejection {
     if @lookup(id).row is none { @lookup(id).probes <= result.probes }
   }
 
+  claim never panics
+
+  proof some_id_is_unknown(self)
   var worst: Rejection? = none
   for number in 0..1 << 32 {
+    invariant worst is not none or every id in 0..number { @lookup(u32(id)).row is not none }
+
     lookup = @lookup(u32(number))
     if lookup.row is none and lookup.probes > (worst?.probes else 0) {
       worst = Rejection { id: u32(number), probes: lookup.probes }
@@ -104,4 +110,18 @@ pub fn SlotTable.worst_rejection(self) -> Rejection {
   }
 
   worst else panic("there are more identifiers than slots")
+}
+
+// Each identifier that's found has a slot of its own, and there are too few for that.
+proof fn some_id_is_unknown(built: SlotTable) {
+  claim any id in 0..=built.hashing.size { built.lookup(u32(id)).row is none }
+
+  if every id in 0..=built.hashing.size { built.lookup(u32(id)).row is not none } {
+    pigeonhole_in_range(
+      range_list(0, built.hashing.size + 1).map(id => u32.wrap(id)),
+      id => built.hashing.slot_at(id, built.lookup(id).probes),
+      0,
+      built.hashing.size,
+    )
+  }
 }
