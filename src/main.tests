@@ -166,6 +166,14 @@ test "the header's own options repeat it" with scenarios {
   })
 }
 
+test "a prefix changes every name in the header, and nothing else" with scenarios {
+  with_tool(() => {
+    expect run_command("in.csv -o a.h --seeds 4").exit_code == 0
+    expect run_command("in.csv -o b.h --seeds 4 --prefix can0").exit_code == 0
+    expect read_file("b.h") == read_file("a.h")?.replace("msg", "can0")
+  })
+}
+
 test "a run that fails changes no file" with scenarios {
   with_tool(() => {
     write_file("t.h", "old")

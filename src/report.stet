@@ -88,6 +88,25 @@ pub fn crowded(messages: [Message], hashing: Hashing, rows: [Size], seeds: Seeds
   proved require is_crowd(messages, hashing, rows)
   claim never panics
 
+  contested = slots_text(count_contested(messages, hashing, rows))
+  """
+    No table of {slots_text(hashing.size)} meets every probe limit (tried {seeds_text(seeds)}).
+    With seed {hashing.seed}, these {rows.size.with_commas()} messages compete for {contested}:
+
+    {unicode.format_table(crowd_lines(messages, hashing, rows), [:left, :right, :right])}
+    Try more --seeds, more --slots, or higher limits for these messages.
+    """
+}
+
+fn crowd_lines(messages: [Message], hashing: Hashing, rows: [Size]) -> List<List<Text>> {
+  proved require every row in rows { row < messages.size }
+  claim result.size == rows.size + 1
+  claim every at, row in rows {
+    message = messages[row]
+    result[at + 1].size == 4
+      and result[at + 1][..3] == [message.name, id_text(message.id), "{message.limit}"]
+  }
+
   var lines: List<List<Text>> = [["name", "id", "limit", "slots within the limit"]]
   for row in rows {
     message = messages[row]
@@ -95,14 +114,7 @@ pub fn crowded(messages: [Message], hashing: Hashing, rows: [Size], seeds: Seeds
     lines.push([message.name, id_text(message.id), "{message.limit}", slots.join(" ")])
   }
 
-  contested = slots_text(count_contested(messages, hashing, rows))
-  """
-    No table of {slots_text(hashing.size)} meets every probe limit (tried {seeds_text(seeds)}).
-    With seed {hashing.seed}, these {rows.size.with_commas()} messages compete for {contested}:
-
-    {unicode.format_table(lines, [:left, :right, :right])}
-    Try more --seeds, more --slots, or higher limits for these messages.
-    """
+  lines
 }
 
 pub fn overfull(message_count: Size, size: SlotCount) -> Text {

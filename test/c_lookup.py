@@ -46,6 +46,10 @@ def look_up(ids):
     return [tuple(map(int, line.split())) for line in lines]
 
 
+def constant(name):
+    return int(re.search(rf"#define msg_{name} (\d+)u", Path("table.h").read_text())[1])
+
+
 def check(ids, slots, limit_choices):
     rng = random.Random(slots)
     limits = [rng.choice(limit_choices) for _ in ids]
@@ -73,6 +77,8 @@ def check(ids, slots, limit_choices):
         assert list(map(Decimal, numbers)) == [slot, probes, limit, frequency, frequency * probes]
 
     assert sum(frequencies[row] * probes for row, probes, _ in found) == cost
+    assert constant("MESSAGE_COUNT") == len(ids) and constant("SLOT_COUNT") == slots
+    assert constant("MAX_PROBES") == max(probes for _, probes, _ in found)
     assert rejected[0][:2] == (-1, int(worst))
     assert all(row == -1 and probes <= int(worst) for row, probes, _ in rejected)
 
