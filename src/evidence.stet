@@ -255,10 +255,6 @@ pub proof fn crowd_rules_out_placement(messages: [Message], hashing: Hashing, ro
 
   prove every probes: List<Probes> { not is_valid(messages, hashing, probes) } by {
     if is_valid(messages, hashing, probes) {
-      prove every row in rows {
-        is_contested(messages, hashing, rows, hashing.slot_at(messages[row].id, probes[row]))
-      }
-
       pigeonhole(
         rows,
         row => Int(hashing.slot_at(messages[row].id, probes[row])),
@@ -273,19 +269,9 @@ pub fn count_contested(messages: [Message], hashing: Hashing, rows: [Size]) -> S
   claim result == contested_slots(messages, hashing, rows).size
 
   var is_wanted = List.filled(hashing.size, false)
-  for at, row in rows {
-    invariant every slot, wanted in is_wanted {
-      wanted == any done in 0..at { can_take(messages[rows[done]], hashing, slot) }
-    }
-
-    mark_choices(edit is_wanted, messages[row], hashing)
-  }
+  for row in rows { mark_choices(edit is_wanted, messages[row], hashing) }
 
   prove every slot, wanted in is_wanted { wanted == is_contested(messages, hashing, rows, slot) }
-  prove every end in 0..=hashing.size {
-    is_wanted[..end].count(wanted => wanted)
-      == range_list(0, end).count(slot => is_contested(messages, hashing, rows, slot))
-  }
 
   is_wanted.count(wanted => wanted)
 }

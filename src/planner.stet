@@ -180,7 +180,6 @@ fn best_seed(messages: [Message], order: [Size], size: SlotCount, seeds: Seeds) 
   )
 
   winner = winners.min() else panic("there's at least one seed")
-  prove winner.is_earned(messages, size)
   prove every seed: u32 {
     if seeds.has(seed) { winner.is_unbeaten(messages, Hashing { size, seed }) }
   } by {

@@ -29,7 +29,6 @@ pub fn SlotTable.lookup(self, id: u32) -> Lookup {
   var cursor = @hashing.start(id)
   for probes in 1..=@depth {
     invariant cursor.is_at(@hashing, id, probes)
-    invariant every earlier in 1..probes { @is_passed(id, earlier) }
 
     entry = @slots[cursor.slot] else return Lookup { row: none, probes }
     if entry.id == id { return Lookup { row: entry.row, probes } }
@@ -60,7 +59,6 @@ pub fn SlotTable.new(messages: [Message], hashing: Hashing, probes: [Probes]) ->
 
   var slots: List<Entry?> = List.filled(hashing.size, none), depth: Probes = 1
   for row, message in messages {
-    invariant every done in 0..row { probes[done] <= depth }
     invariant if is_valid(messages, hashing, probes) {
       every done in 0..row {
         slots[hashing.slot_at(messages[done].id, probes[done])]

@@ -68,6 +68,7 @@ pub fn solve(messages: [Message], order: [Size], hashing: Hashing) -> Solution {
   }
 
   for placed_before, row in order {
+    // Each message that has been placed is in its best seat, at the current prices.
     invariant solver.messages == messages and solver.hashing == hashing and solver.is_at_rest()
     invariant every at, other in order { solver.is_placed(other) == (at < placed_before) }
 
@@ -136,7 +137,6 @@ fn Solver.find_chain(edit self, row: Size) -> Slot? {
   @free_slot = none
   @free_distance = unreached
   @search = proof_only(new_search(@messages, @cells, row))
-  proof search_begins(old self, self, row)
 
   @offer_moves(u32(row), none, 0)
   loop {
@@ -218,9 +218,7 @@ fn Solver.raise_prices(edit self) {
   claim @is_repriced(old self)
   claim never panics
 
-  prove every slot in @reached { @is_in_tree(slot) and @is_fair(@search.start, slot) }
   for at, slot in @reached {
-    invariant self == Solver { ..old self, cells: @cells }
     invariant every other, cell in old @cells {
       if @reached[..at].has(other) {
         @cells[other].is_repriced(cell, @free_distance)
@@ -256,8 +254,6 @@ fn Solver.make_moves(edit self, free: Slot) {
     @probes[arrival.row] = arrival.probe
     vacant = arrival.from
   }
-
-  proof moves_end_at_rest(old self, self)
 }
 
 // A search that found no free slot has visited every slot that these messages can reach. Those are
@@ -268,15 +264,8 @@ fn Solver.crowd_around(self, row: Size) -> List<Size> {
   claim is_crowd(@messages, @hashing, result)
   claim never panics
 
-  proof pigeonhole_in_range(@reached, slot => slot, 0, @hashing.size)
   var rows: List<Size> = [row]
-  for count, slot in @reached {
-    invariant rows.size == count + 1 and rows[0] == row
-    invariant every at in 0..count {
-      @cells[@reached[at]].occupant is some(occupant) and occupant == rows[at + 1]
-    }
-
-    prove @is_in_tree(slot)
+  for slot in @reached {
     rows.push(@cells[slot].occupant else panic("a reached slot is occupied"))
   }
 

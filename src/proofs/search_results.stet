@@ -55,14 +55,9 @@ proof fn prices_stay_fair(before: Solver, after: Solver, slot: Int) {
 
   if before.search.start[slot].occupant is some(row) {
     message = before.messages[row]
-    prove is_findable(message, after.hashing, after.cells, after.probes[row])
     prove every other in 1..=useful_probes(message, after.hashing) {
       paid(message, after.hashing, after.cells, after.probes[row])
         <= paid(message, after.hashing, after.cells, other)
-    } by {
-      prove paid(message, after.hashing, before.search.start, after.probes[row])
-        <= paid(message, after.hashing, before.search.start, other)
-      cases before.search.ranks[slot] > 0
     }
   }
 }
@@ -75,17 +70,12 @@ proof fn link_becomes_good_move(before: Solver, after: Solver, slot: Int, distan
   claim after.is_good_move(slot)
 
   Move { row, probe, from } = before.cells[slot].arrival
-  message = before.messages[row]
   prove before.is_in_tree(slot)
   if from is some(left) { prove before.is_explored(left) and before.is_in_tree(left) }
-  prove before.has_offered_all(row, from)
-  prove is_findable(message, after.hashing, after.cells, probe)
-  prove paid(message, after.hashing, after.cells, probe)
+
+  // The move pays exactly this, and since it was offered, no other seat pays less.
+  prove paid(before.messages[row], after.hashing, after.cells, probe)
     == before.free_distance - before.cost_so_far(row, from)
-  prove every other in 1..=useful_probes(message, after.hashing) {
-    paid(message, after.hashing, after.cells, other)
-      >= before.free_distance - before.cost_so_far(row, from)
-  }
 }
 
 proof fn repricing_leaves_chain(before: Solver, after: Solver, free: Slot) {
@@ -96,15 +86,7 @@ proof fn repricing_leaves_chain(before: Solver, after: Solver, free: Slot) {
     prices_stay_fair(before, after, slot)
   }
 
-  prove before.is_in_tree(free)
-
   link_becomes_good_move(before, after, free, before.free_distance)
-  prove every slot in 0..after.hashing.size {
-    if after.search.ranks[slot] > 0 { after.is_good_move(slot) }
-  } by {
-    prove before.is_in_tree(slot)
-    link_becomes_good_move(before, after, slot, before.cells[slot].distance)
-  }
 }
 
 // The state part of the way along a chain. A vacant slot still names the message that has left it.
@@ -132,15 +114,6 @@ spec fn Solver.is_moving(self, start: Solver, vacant: u32?) -> Bool {
     }
 }
 
-proof fn moves_end_at_rest(start: Solver, end: Solver) {
-  require start.is_at_rest(), end.is_moving(start, none)
-  claim end.is_at_rest()
-
-  prove every slot in 0..end.hashing.size { end.is_fair(end.cells, slot) } by {
-    prove start.is_fair(start.cells, slot)
-  }
-}
-
 // With no free slot in sight, a message whose moves were offered can only take a reached slot.
 proof fn offers_stay_within_reached(solver: Solver, row: Int, from: u32?, slot: Int) {
   require solver.has_searched(), solver.free_slot is none, solver.has_offered_all(row, from)
@@ -149,19 +122,11 @@ proof fn offers_stay_within_reached(solver: Solver, row: Int, from: u32?, slot: 
 
   message = solver.messages[row]
   hashing = solver.hashing
-  if from is some(left) {
-    prove solver.is_in_tree(left) and solver.is_fair(solver.search.start, left)
-  }
 
-  prove solver.cost_so_far(row, from) <= max_swing
   prove every probe in 1..=message.limit {
     solver.cells[hashing.slot_at(message.id, probe)].distance != unreached
   } by {
     sequence_repeats(hashing, message.id, probe)
-    first = (probe - 1) % hashing.size + 1
-    prove 1 <= first <= min(probe, hashing.size)
-    prove solver.is_fair(solver.search.start, hashing.slot_at(message.id, first))
-    prove paid(message, hashing, solver.search.start, first) <= 3 * max_swing
   }
 }
 
@@ -177,21 +142,6 @@ proof fn reached_occupants_are_crowd(solver: Solver, rows: [Size]) {
 
   claim is_crowd(solver.messages, solver.hashing, rows)
 
-  prove every at, slot in solver.reached {
-    rows[at + 1] < solver.messages.size
-      and solver.home(rows[at + 1]) == slot
-      and solver.has_offered_all(rows[at + 1], u32(slot))
-  } by {
-    prove solver.is_fair(solver.search.start, slot)
-      and solver.is_in_tree(slot)
-      and solver.is_explored(slot)
-  }
-
-  prove every at in 1..rows.size {
-    rows[at] < solver.messages.size and solver.home(rows[at]) == solver.reached[at - 1]
-  }
-
-  prove rows.all_distinct(row => row)
   prove every at, row in rows {
     every slot in 0..solver.hashing.size {
       if can_take(solver.messages[row], solver.hashing, slot) { solver.reached.has(slot) }

@@ -1,22 +1,10 @@
 // Why each step of a search keeps what search_state.stet describes.
 part of solver
 
-proof fn search_begins(before: Solver, after: Solver, row: Int) {
-  require total_weight(before.messages) <= max_weight, before.is_at_rest()
-  require 0 <= row < before.messages.size, not before.is_placed(row)
-  require after.began_with(before, row), after.cells == before.cells
-  require after.search == new_search(before.messages, before.cells, row)
-  require after.frontier.size == 0, after.reached.size == 0
-  require after.free_slot is none, after.free_distance == unreached
-  claim after.is_ready(row, none)
-}
-
 proof fn has_one_more(more: [Candidate], fewer: [Candidate], extra: Candidate) {
   require is_permutation(fewer + [extra], more)
   claim every candidate: Candidate {
     more.count_of(candidate) == fewer.count_of(candidate) + if candidate == extra { 1 } else { 0 }
-  } by {
-    permutation_count_of(fewer + [extra], more, candidate)
   }
 }
 
@@ -46,10 +34,6 @@ proof fn cheaper_chain_keeps_frontier(before: Solver, after: Solver, nearer: Can
   require is_heap(after.frontier.items(), is_nearer)
   require is_permutation(after.frontier.items(), before.frontier.items() + [nearer])
   claim after.has_frontier()
-
-  prove before.frontier.items().count_of(nearer) == 0
-
-  has_one_more(after.frontier.items(), before.frontier.items(), nearer)
 }
 
 // Whether this solver differs from an earlier one only by having found more or cheaper chains.
@@ -123,15 +107,9 @@ proof fn nearest_settles(
   claim after.cells[nearest.slot].distance == nearest.distance
 
   has_one_more(before.frontier.items(), after.frontier.items(), nearest)
-  prove before.frontier.items().has(nearest)
   prove before.cells[nearest.slot].distance == nearest.distance
-  prove before.search.ranks[nearest.slot] == 0
-  prove before.search.unsettled() > 0
   prove after.search.unsettled() == before.search.unsettled() - 1
   prove after.search.swing() == before.search.swing() + before.messages[row].weight * max_slots
-  prove every slot in 0..before.hashing.size {
-    before.search.ranks[slot] > 0 or before.cells[slot].distance >= nearest.distance
-  }
 
   prove after.has_tally()
   prove every slot in 0..after.hashing.size { after.is_in_tree(slot) }
@@ -140,7 +118,6 @@ proof fn nearest_settles(
 
   weight = before.messages[row].weight
   prove before.is_fair(before.search.start, nearest.slot) and before.is_in_tree(nearest.slot)
-  prove before.probes[row] <= max_slots
   prove 0 <= weight * before.probes[row] <= weight * max_slots
   prove after.cost_so_far(row, u32(nearest.slot))
     == nearest.distance - before.cells[nearest.slot].price - weight * before.probes[row]

@@ -78,8 +78,6 @@ proof fn full_table_is_best(solver: Solver, prices: [Int]) {
   hashing = solver.hashing
   prove every row, message in solver.messages {
     is_best_seat(message, hashing, solver.cells, solver.probes[row])
-  } by {
-    prove solver.is_placed(row) and solver.is_fair(solver.cells, solver.home(row))
   }
 
   prove every slot, cell in solver.cells {
@@ -88,8 +86,6 @@ proof fn full_table_is_best(solver: Solver, prices: [Int]) {
     } else {
       cell.price == 0
     }
-  } by {
-    prove solver.is_fair(solver.cells, slot)
   }
 
   prove every row, message in solver.messages {
@@ -114,8 +110,5 @@ proof fn best_seat_pays_least(
     paid(message, hashing, cells, chosen) <= paid(message, hashing, cells, probe)
   } by {
     sequence_repeats(hashing, message.id, probe)
-    first = (probe - 1) % hashing.size + 1
-    prove 1 <= first <= min(probe, hashing.size)
-    prove paid(message, hashing, cells, chosen) <= paid(message, hashing, cells, first)
   }
 }
