@@ -82,31 +82,46 @@ fn table_lines(text: Str) -> List<List<Text>> {
   lines.lines()[1..].map(line => line.words().map(word => Text(word)))
 }
 
+// Expects a failure to list a group that has too few slots, and returns its members.
+fn printed_group(failure: Str, messages: [Message], hashing: Hashing) -> List<Message> {
+  var group = List<Message>(), slots = Set<Text>()
+  for line in table_lines(failure) {
+    message = messages.first_where(listed => listed.name == line[0]) else panic("it's listed")
+    choices = List.filled_by(message.limit, at => "{hashing.slot_at(message.id, at + 1)}")
+    expect line[1..] == [id_text(message.id), "{message.limit}"] + choices
+    group.push_unique(message)
+    slots.extend(choices)
+  }
+
+  expect slots.size < group.size
+  expect failure.contains("these {group.size} messages compete for {slots.size} slot")
+  group
+}
+
 test "a printed group, whatever its size, has fewer slots than members" with scenarios {
   with_tool(() => {
     var largest = 0
     for seed in 0..12 {
       messages = draw_messages(u64(seed), 30, [1, 2, 2, 2, 2, 2, 2, 3])
-      hashing = Hashing { size: 31, seed: u32(seed) }
       write_list(messages)
       outcome = run_command("in.csv --slots 31 --seeds 1 --first-seed {seed}")
       expect outcome.exit_code == 1
-
-      var names = Set<Text>(), slots = Set<Text>()
-      for line in table_lines(outcome.stderr) {
-        message = messages.first_where(listed => listed.name == line[0]) else panic("it's listed")
-        choices = List.filled_by(message.limit, at => "{hashing.slot_at(message.id, at + 1)}")
-        expect line[1..] == [id_text(message.id), "{message.limit}"] + choices
-        names.add(message.name)
-        slots.extend(choices)
-      }
-
-      expect slots.size < names.size
-      expect outcome.stderr.contains("these {names.size} messages compete for {slots.size} slot")
-      largest = max(largest, names.size)
+      group = printed_group(outcome.stderr, messages, Hashing { size: 31, seed: u32(seed) })
+      largest = max(largest, group.size)
     }
 
     expect largest > 10
+  })
+}
+
+test "a printed group shows every slot within a high limit" with scenarios {
+  messages = draw_messages(1, 127, [3, 4, 4, 4, 5, 12])
+  with_tool(() => {
+    write_list(messages)
+    outcome = run_command("in.csv --slots 127 --seeds 1 --first-seed 1")
+    expect outcome.exit_code == 1
+    expect printed_group(outcome.stderr, messages, Hashing { size: 127, seed: 1 })
+      .any(message => message.limit == 12)
   })
 }
 
