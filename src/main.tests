@@ -145,6 +145,35 @@ test "bad input is refused" with scenarios {
   })
 }
 
+// Expects the list to get the same report as `plain` does.
+fn expect_read_as(list: [u8], plain: Str) {
+  write_file("in.csv", plain)
+  stdout = run_command("in.csv --seeds 4").stdout
+  write_file("in.csv", list)
+  expect run_command("in.csv --seeds 4") == CommandResult { stdout }
+}
+
+const only_door = "name,id,frequency,max_probes\nDoor,0x470,2,6\n"
+
+test "ignored columns may share a heading" with scenarios {
+  list = "name,Comment,id,comment,frequency,unit,max_probes,unit\nDoor,a,0x470,b,2,Hz,6,slots\n"
+  with_tool(() => expect_read_as(list, only_door))
+}
+
+test "an ignored column may be in Windows-1252" with scenarios {
+  u_umlaut: [u8] = [0xfc]
+  list = concat(["name;id;frequency;max_probes;Kommentar\r\nDoor;0x470;2;6;T", u_umlaut, "r\r\n"])
+  with_tool(() => expect_read_as(list, only_door))
+}
+
+test "an ignored column's commas don't hide that the separator is a semicolon" with scenarios {
+  list = """
+    name;id;frequency;max_probes;Receivers (ABS, BCM, ECM, EPS, ESP, TCU)
+    Door;0x470;2;6;BCM, ECM
+    """
+  with_tool(() => expect_read_as(list, only_door))
+}
+
 test "bad options are refused" with scenarios {
   with_tool(() => {
     for size in [0, 12, 2_097_152] {
