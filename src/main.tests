@@ -1,4 +1,5 @@
 // These tests run the real main on a simulated machine.
+import random
 import server/scenarios {
   CommandResult, check_all_or_nothing, check_concurrent, read_file, run_command, start_command,
   write_file,
@@ -172,6 +173,35 @@ test "an ignored column's commas don't hide that the separator is a semicolon" w
     Door;0x470;2;6;BCM, ECM
     """
   with_tool(() => expect_read_as(list, only_door))
+}
+
+// A cell of arbitrary bytes, which is quoted only if it has to be, as a spreadsheet writes it.
+fn draw_cell(edit rng: random.Rng, separator: Str) -> List<u8> {
+  awkward = `,;|" ` + "\t\r\n"
+  var cell = List<u8>()
+  for _ in 0..rng.below(4) {
+    byte = if rng.below(4) == 0 { u8(rng.below(256)) } else { awkward[rng.below(awkward.size)] }
+    cell.grow_by(if rng.below(2) == 0 { 1 } else { 12 }, byte)
+  }
+
+  if not [separator, `"`, "\r", "\n"].any(special => cell.contains(special)) { return cell }
+  concat([`"`, cell.replace(`"`, `""`), `"`])
+}
+
+test "other columns make no difference, whatever they hold" (draw: u64) with scenarios {
+  var rng = random.new(draw)
+  separator = [",", ";", "\t", "|"][rng.below(4)]
+  var lines = three_messages.lines().map(line => line.split(',').map(cell => concat([cell])))
+  for _ in 0..=rng.below(2) {
+    column = List.filled_by(lines.size, _ => draw_cell(edit rng, separator))
+    for _ in 0..=rng.below(2) {
+      at = rng.below(lines[0].size + 1)
+      for row, edit line in lines { line.insert(at, column[row]) }
+    }
+  }
+
+  list = lines.map(line => line.join(separator)).join("\n")
+  with_tool(() => expect_read_as(list, three_messages))
 }
 
 test "bad options are refused" with scenarios {
