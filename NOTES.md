@@ -23,6 +23,7 @@ SPEC.md is a brief, so these were decided without the owner.
 - A failure is shown for the seed that placed the most messages before it was stuck, taking the lowest limits first. Without any one member, the named group would fit, but that seed may have other such groups.
 - If there are more messages than slots, the group is all of them, and they aren't listed.
 - A run that finds no table leaves an existing header as it was. The header is written before the report is printed.
-- The CSV's columns may come in any order and any case, and others are ignored. Cells are trimmed, and may be separated by commas, semicolons or tabs. The decimal mark is always a point.
+- The CSV's columns may come in any order and any case, and others are ignored, even if their headings repeat. Cells are trimmed, and may be separated by commas, semicolons, tabs or bars. The decimal mark is always a point.
+- The CSV may be in UTF-8 or an 8-bit encoding such as Windows-1252, but not in UTF-16. Every row needs as many cells as the headings. Empty lines are skipped, but a row of empty cells is refused.
 - An empty list, a repeated name and a repeated identifier are refused. So is an identifier such as `080`, which is probably hexadecimal without its `0x`.
 - A frequency that needs more than three decimal places is refused, and not rounded. Frequencies may add up to 1,000,000,000, which with the largest table size keeps costs exact in 64 bits.

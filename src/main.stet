@@ -28,7 +28,7 @@ type SeedCount = Int where 1 <= it <= 1 << 32
 claim never uses files except [files.read, io.save_or_print]
 
 claim before io.save_or_print(out, _) {
-  any io.read_text(input, _) returned _ {
+  any io.read(input, _) returned _ {
     out is some(path) and io.is_same_file(input, path) returned false
   }
 }
@@ -36,7 +36,7 @@ claim before io.save_or_print(out, _) {
 type Failure = no_table(explanation: Text) | bad_input(Text) | lost_output(Text)
 
 fn read_messages(file: cli.File) -> List<Message> {
-  parse(io.read_text(file.path())) catch e {
+  parse(io.read(file.path())) catch e {
     fail Failure.bad_input(match e {
       io.Error(reason) => "{reason}"
       csv.ParseError(reason) => "{file.text()}: {reason}"

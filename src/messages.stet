@@ -22,6 +22,7 @@ pub spec fn total_weight(messages: [Message]) -> Int { messages.sum(message => m
 pub fn id_text(id: u32) -> Text { "0x{Int(id).hex(3).upper_ascii()}" }
 
 pub table Problem | advice: Str {
+  utf16           | "the file is in UTF-16, so save it as UTF-8"
   missing_column  | "the first line must name the columns name, id, frequency and max_probes"
   bad_name        | "name must consist of ASCII letters, digits and underscores"
   bad_id          | "id must fit in 32 bits, and be hexadecimal with 0x or decimal with no leading zero"
@@ -36,26 +37,63 @@ pub table Problem | advice: Str {
 
 pub data BadLine { line: Int, problem: Problem }
 
-const columns: List<Text> = ["name", "id", "frequency", "max_probes"]
-
 // Returns the messages in the file's order. A message's position there is called its row.
-pub fn parse(text: Str) -> List<Message> {
+pub fn parse(file: [u8]) -> List<Message> {
   claim if succeeds { 1 <= result.size <= max_slots and is_plannable(result) }
   claim if succeeds { result.all_distinct(message => message.name) }
 
-  var reader = csv.named_reader(text, csv.guess_separator(text))
-  reader.rename_columns(name => name.trim().lower_ascii())
-  if not columns.all(column => reader.names.has(column)) {
-    fail BadLine { line: 1, problem: :missing_column }
-  }
+  if file is [0xff, 0xfe, ..] | [0xfe, 0xff, ..] { fail BadLine { line: 1, problem: :utf16 } }
+
+  // The cells that are used have to be ASCII, so the encoding of the others doesn't matter.
+  text = file.utf8_lossy()
+  var reader = csv.reader(text, find_separator(text))
+  columns = read_columns(edit reader)
 
   var list = Collected {}
   while reader.next() {
-    list.add(parse_message(reader)) catch problem { fail BadLine { line: reader.line, problem } }
+    line = reader.line
+    if reader.row.size != columns.count { fail csv.ParseError { line, kind: :wrong_cell_count } }
+    list.add(parse_message(reader.row, columns)) catch problem { fail BadLine { line, problem } }
   }
 
   if list.messages.is_empty() { fail BadLine { line: 1, problem: :no_messages } }
   list.messages
+}
+
+const separators: List<csv.Separator> = [',', ';', '\t', '|']
+
+// The separator is the one that gives the headings, since a guess can be misled by another column's
+// commas. If none does, the guess decides which of their complaints the user sees.
+fn find_separator(text: Str) -> csv.Separator {
+  for separator in separators {
+    var reader = csv.reader(text, separator)
+    _ = read_columns(edit reader) catch _ { continue }
+    return separator
+  }
+
+  csv.guess_separator(text)
+}
+
+// Where a message's cells are, in a row of `count` cells.
+data Columns { name: Size, id: Size, frequency: Size, max_probes: Size, count: Size }
+
+// csv.named_reader would refuse a repeated heading even among the columns that are ignored.
+fn read_columns(edit reader: csv.Reader) -> Columns {
+  if not reader.next() { fail BadLine { line: 1, problem: :missing_column } }
+  headings = reader.row.map(heading => heading.trim().lower_ascii())
+  Columns {
+    name: find_column(headings, "name", reader.line),
+    id: find_column(headings, "id", reader.line),
+    frequency: find_column(headings, "frequency", reader.line),
+    max_probes: find_column(headings, "max_probes", reader.line),
+    count: headings.size,
+  }
+}
+
+fn find_column(headings: [Text], heading: Str, line: Size) -> Size {
+  column = headings.find(heading) else fail BadLine { line, problem: :missing_column }
+  if headings[column + 1..].has(heading) { fail csv.ParseError { line, kind: :duplicate_column } }
+  column
 }
 
 // The messages read so far, and what the rules about the whole list need to know of them.
@@ -80,19 +118,15 @@ fn Collected.add(edit self, take message: Message) {
   @messages.push(message)
 }
 
-fn parse_message(reader: csv.Reader) -> Message {
-  name = cell(reader, "name")
+fn parse_message(cells: [Text], columns: Columns) -> Message {
+  name = cells[columns.name].trim()
   if not is_c_word(name) { fail Problem.bad_name }
-  id = parse_id(cell(reader, "id")) else fail Problem.bad_id
-  frequency = Rate.read(cell(reader, "frequency")) else fail Problem.bad_frequency
+  id = parse_id(cells[columns.id].trim()) else fail Problem.bad_id
+  frequency = Rate.read(cells[columns.frequency].trim()) else fail Problem.bad_frequency
   weight = Weight.of(frequency.units) else fail Problem.bad_frequency
-  max_probes = cell(reader, "max_probes").to_int() else fail Problem.bad_limit
+  max_probes = cells[columns.max_probes].trim().to_int() else fail Problem.bad_limit
   limit = Probes.of(max_probes) else fail Problem.bad_limit
   Message { name, id, weight, limit }
-}
-
-fn cell(reader: csv.Reader, column: Str) -> Str {
-  (reader.get(column) else panic("the header was checked for this column")).trim()
 }
 
 // Whether the text can be part of a name in C.

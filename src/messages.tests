@@ -44,10 +44,37 @@ test "refuses a list that's wrong as a whole" {
   expect parse("{header}A,1,1\n") fails csv.ParseError { line: 2, .. }
 }
 
+test "refuses a list in which it's unclear which cell is meant" {
+  again = each("name", "ID", " frequency", "Max_Probes")
+  expect parse("{again},{header}2,A,1,1,1") fails csv.ParseError {
+    line: 1,
+    kind: :duplicate_column,
+  }
+
+  expect parse("{header}A,1,2,5,1\n") fails csv.ParseError { line: 2, kind: :wrong_cell_count }
+}
+
+test "a missing column is reported on the line that has the headings" {
+  text = "\n\n\"name\";\"id\";\"frequency\"\nA;1;1\n"
+  expect parse(text) fails BadLine { line: 3, problem: :missing_column }
+}
+
+test "a byte that isn't ASCII is refused anywhere in a cell that's used" {
+  var line = concat(["A,0x1F,2.5,1"])
+  line.insert(each(0..=line.size), each(0x80, 0xa0, 0xc3, 0xfc))
+  expect parse(concat([header, line])) fails BadLine { line: 2, .. }
+}
+
+test "UTF-16 is refused as that, and not for its headings" {
+  little_endian: [u8] = [0xff, 0xfe, 'n', 0]
+  big_endian: [u8] = [0xfe, 0xff, 0, 'n']
+  expect parse(each(little_endian, big_endian)) fails BadLine { line: 1, problem: :utf16 }
+}
+
 test "damaged input is read or refused, without a panic" (position: u16, new_byte: u8?) {
   var input = concat([header, "A,0x1F,2.5,1\n\"B\",7,0,3\n"])
   at = Int(position) % input.size
   if new_byte is some(byte) { input[at] = byte } else { input.truncate(at) }
-  messages = parse(input.utf8_lossy()) catch _ { return }
+  messages = parse(input) catch _ { return }
   expect 1 <= messages.size <= 2
 }
