@@ -53,8 +53,18 @@ fn refuse_overwriting(input: cli.File, out: cli.File) {
 }
 
 fn save_header(out: cli.File, header: Str) {
+  claim if succeeds { io.save_or_print returned _ } else { fails :lost_output(_) }
+
   io.save_or_print(out.path(), write => write(header)) catch e {
     fail Failure.lost_output("can't write the table: {e}")
+  }
+}
+
+fn print_report(text: Str) {
+  claim if succeeds { io.with_stdout returned _ } else { fails :lost_output(_) }
+
+  io.with_stdout(print => print(text)) catch e {
+    fail Failure.lost_output("the report is incomplete: {e}")
   }
 }
 
@@ -76,6 +86,7 @@ fn run(options: Options) {
   }
 
   claim before save_header(_, header) { c_header.render returned header }
+  claim before print_report(text) { report.planned returned text }
   claim before report.planned(list, found, seeds) {
     planner.plan(list, _, seeds) returned :planned(found)
   }
@@ -84,6 +95,17 @@ fn run(options: Options) {
     planner.plan(list, _, seeds) returned :crowded(hashing, rows)
   }
 
+  claim before report.overfull(count, size) {
+    any planner.plan(list, planned_size, _) returned :overfull {
+      count == list.size and size == planned_size
+    }
+  }
+
+  // It says that there's no table just when the planner does.
+  claim (fails :no_table(_))
+    == (planner.plan returned :crowded(_, _) or planner.plan returned :overfull)
+
+  claim if succeeds { print_report returned _ }
   claim if succeeds and options.out is some(out) { save_header(out, _) returned _ }
 
   messages = read_messages(options.input)
@@ -101,9 +123,7 @@ fn run(options: Options) {
     save_header(out, c_header.render(messages, plan.slots, options.prefix))
   }
 
-  io.with_stdout(print => print(report.planned(messages, plan, seeds))) catch e {
-    fail Failure.lost_output("the report is incomplete: {e}")
-  }
+  print_report(report.planned(messages, plan, seeds))
 }
 
 fn complain(exit_code: u8, message: Str) -> u8 {
