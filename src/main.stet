@@ -74,6 +74,7 @@ fn run(options: Options) {
   claim before planner.plan(list, size, seeds) {
     read_messages(options.input) returned list
       and size == (options.slots else default_size(list.size))
+      and is_table_size(size)
       and seeds.first == options.first_seed
       and seeds.last - seeds.first + 1 == options.seeds
   }

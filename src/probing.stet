@@ -1,5 +1,6 @@
 // Double hashing: which slots an identifier's lookup reads, and in what order. The control unit
 // does the same arithmetic, so a lookup needs no division.
+part proofs/full_cycle
 
 // With the limit on frequencies, this keeps every weighted cost exact in 64 bits.
 pub const max_slots = 1 << 20
@@ -22,6 +23,10 @@ pub fn is_table_size(size: Int) -> Bool {
 }
 
 fn is_prime(number: SlotCount) -> Bool {
+  claim if result {
+    every factor in 2..=number.isqrt() { number % factor != 0 }
+  }
+
   for factor in 2..=number.isqrt() {
     if number % factor == 0 { return false }
   }
@@ -31,8 +36,15 @@ fn is_prime(number: SlotCount) -> Bool {
 
 // The smallest power of two that leaves a quarter of the slots empty, or else the largest table.
 pub fn default_size(message_count: Size) -> SlotCount {
+  claim is_table_size(result)
+
   var size = 1
-  while size < max_slots and size * 3 < message_count * 4 { size *= 2 }
+  while size < max_slots and size * 3 < message_count * 4 {
+    invariant size.is_power_of_two() and size <= max_slots
+
+    size *= 2
+  }
+
   size
 }
 
@@ -94,6 +106,25 @@ pub proof fn next_probe_is_one_step_on(hashing: Hashing, id: u32, probe: Probes)
 
 pub proof fn sequence_repeats(hashing: Hashing, id: u32, probe: Probes) {
   claim hashing.slot_at(id, probe) == hashing.slot_at(id, (probe - 1) % hashing.size + 1)
+}
+
+// So the first `size` probes read every slot, and a limit of n gives a message n slots to choose
+// from.
+pub proof fn sequence_has_no_early_repeat(
+  hashing: Hashing,
+  id: u32,
+  earlier: Probes,
+  later: Probes,
+) {
+  require is_table_size(hashing.size), earlier < later <= hashing.size
+  claim hashing.slot_at(id, earlier) != hashing.slot_at(id, later)
+
+  first = hashing.start(id)
+  if hashing.slot_at(id, earlier) == hashing.slot_at(id, later) {
+    same_slot_is_whole_laps(hashing.size, first.slot, first.step, earlier - 1, later - 1)
+    short_cycle_needs_common_factor(hashing.size, first.step, later - earlier)
+    step_shares_no_factor(hashing, id)
+  }
 }
 
 fn mix(word: u32) -> u32 {
