@@ -84,9 +84,9 @@ spec fn is_listed_or_empty(slot: Entry?, messages: [Message]) -> Bool {
 
 pub data Rejection { id: u32, probes: Probes }
 
-// The lowest of the unknown identifiers that take the longest to reject. This could try all 2^32,
-// but it stops at the first that takes `depth` probes, as one that follows the deepest message
-// does.
+// The lowest of the unknown identifiers that take the longest to reject. This stops at the first
+// that takes `depth` probes, which usually comes early. A very sparse table may have none, and then
+// it tries all 2^32.
 pub fn SlotTable.worst_rejection(self) -> Rejection {
   claim @lookup(result.id) == Lookup { row: none, probes: result.probes }
   claim every id: u32 {
