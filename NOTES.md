@@ -19,6 +19,7 @@ SPEC.md is a brief, so these were decided without the owner.
 ## Other rules
 - Between seeds of equal cost, the one whose deepest message takes fewer probes wins, and then the lower seed. The same input and options always give the same table.
 - Among one seed's equally cheap placements, the worst rejection isn't minimized. A message with frequency 0 may lie anywhere within its limit.
+- The report's probes per arrival are rounded to three places, with a half going up. Its other numbers are exact.
 - The table never grows by itself when no seed works, since its memory is the user's decision.
 - A failure is shown for the seed that placed the most messages before it was stuck, taking the lowest limits first. Without any one member, the named group would fit, but that seed may have other such groups.
 - If there are more messages than slots, the group is all of them, and they aren't listed.

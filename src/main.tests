@@ -134,6 +134,20 @@ test "messages that never arrive have no mean cost" with scenarios {
   })
 }
 
+test "the mean is rounded to the nearest thousandth, and a half goes up" with scenarios {
+  with_tool(() => {
+    // Only Wheel takes a second probe, so the mean is 1 + 1 / (frequency + 1).
+    for (frequency, mean) in [(1999, "1.001"), (2000, "1.000")] {
+      write_file(
+        "in.csv",
+        "name,id,frequency,max_probes\nBrake,0xA0,{frequency},1\nWheel,0x1A0,1,2",
+      )
+      expect run_command("in.csv --slots 3 --seeds 1 --first-seed 3").stdout
+        .contains("cost:    {frequency + 2} ({mean} probes per arrival)\n")
+    }
+  })
+}
+
 fn expect_refusal(command: Str, message: Str) {
   expect run_command(command) == CommandResult { exit_code: 2, stderr: "slotplan: {message}\n" }
 }
