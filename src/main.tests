@@ -243,6 +243,17 @@ test "a reader that goes away ends the tool with 141" with scenarios {
   })
 }
 
+const three_messages_header: [u8] = embed "golden/three_messages.h"
+
+// This notices a change to the C on a machine that can't compile it. Before you replace the file,
+// run test/c_lookup.py on one that can.
+test "the header is the one that's known to work" with scenarios {
+  with_tool(() => {
+    expect run_command("in.csv -o t.h --slots 5 --first-seed 1 --seeds 1").exit_code == 0
+    expect read_file("t.h") == three_messages_header.utf8_lossy()
+  })
+}
+
 test "the header's own options repeat it" with scenarios {
   with_tool(() => {
     expect run_command("in.csv -o a.h --slots 3 --prefix can0").exit_code == 0

@@ -101,3 +101,6 @@ else:
     check(extended_ids(129), 256, [2, 4])
     check(extended_ids(32_768), 40_009, [4, 8])
     check(extended_ids(32_769), 65_536, [3])
+
+    # Here a slot and a step need more than 16 bits.
+    check(extended_ids(20_000), 131_071, [3, 8])
