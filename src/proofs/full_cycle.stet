@@ -17,12 +17,8 @@ proof fn short_cycle_needs_common_factor(size: Int, step: Int, cycle: Int) {
   claim share_factor(size, step)
   decreases cycle
 
-  laps = cycle * step / size
   factor = size / cycle
-  prove cycle * step == laps * size
-  prove size % cycle * step == (step - factor * laps) * size
   if size % cycle == 0 {
-    prove step == factor * laps
     prove 2 <= factor <= size and size % factor == 0 and step % factor == 0
   } else {
     short_cycle_needs_common_factor(size, step, size % cycle)
@@ -45,7 +41,7 @@ proof fn step_shares_no_factor(hashing: Hashing, id: u32) {
         prove step % 2 == 1
       } else {
         prime_has_no_factor(size, factor)
-        prove step < size
+        prove step < size  // So the prime itself doesn't divide the step either.
       }
     }
   }

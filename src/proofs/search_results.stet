@@ -70,7 +70,6 @@ proof fn link_becomes_good_move(before: Solver, after: Solver, slot: Int, distan
   claim after.is_good_move(slot)
 
   Move { row, probe, from } = before.cells[slot].arrival
-  prove before.is_in_tree(slot)
   if from is some(left) { prove before.is_explored(left) and before.is_in_tree(left) }
 
   // The move pays exactly this, and since it was offered, no other seat pays less.
