@@ -189,6 +189,11 @@ test "an ignored column's commas don't hide that the separator is a semicolon" w
   with_tool(() => expect_read_as(list, only_door))
 }
 
+test "ignored columns' semicolons don't hide that the separator is a tab" with scenarios {
+  list = "name\t;\tid\t;\tfrequency\t;\tmax_probes\nDoor\ta\t0x470\tb\t2\tc\t6\n"
+  with_tool(() => expect_read_as(list, only_door))
+}
+
 // A cell of arbitrary bytes, which is quoted only if it has to be, as a spreadsheet writes it.
 fn draw_cell(edit rng: random.Rng, separator: Str) -> List<u8> {
   awkward = `,;|" ` + "\t\r\n"
