@@ -60,7 +60,8 @@ pub fn parse(file: [u8]) -> List<Message> {
   list.messages
 }
 
-const separators: List<csv.Separator> = [',', ';', '\t', '|']
+// The tab comes first, since trimming the headings would hide it from the others.
+const separators: List<csv.Separator> = ['\t', ',', ';', '|']
 
 // The separator is the one that gives the headings, since a guess can be misled by another column's
 // commas. If none does, the guess decides which of their complaints the user sees.
