@@ -80,7 +80,7 @@ pub spec fn keeps_promises(found: Plan, messages: [Message]) -> Bool {
 }
 
 // The probes that all the messages take together, in the frequencies' unit of time.
-pub fn total_cost(messages: [Message], probes: [Probes]) -> Rate {
+pub fn finding_cost(messages: [Message], probes: [Probes]) -> Rate {
   require probes.size == messages.size
   proved require total_weight(messages) <= max_weight
     and every probe in probes { probe <= max_slots }
@@ -139,7 +139,7 @@ fn score(messages: [Message], order: [Size], hashing: Hashing) -> Score {
       Score { unplaced: messages.size - crowd.placed_before, seed: hashing.seed }
     }
     :placed(probes) => Score {
-      cost: total_cost(messages, probes),
+      cost: finding_cost(messages, probes),
       depth: probes.max() else 1,
       seed: hashing.seed,
     }

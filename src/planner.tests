@@ -11,7 +11,7 @@ test "the plan is the cheapest of any seed, and exists if any seed has one" (
   )
   match plan(messages, 7, seeds) {
     :planned(found) => {
-      expect costs.min() == total_cost(messages, found.probes).units
+      expect costs.min() == finding_cost(messages, found.probes).units
       expect seeds.first <= found.slots.hashing.seed <= seeds.last
     }
     :crowded(_, _) => expect costs.is_empty()
@@ -52,7 +52,7 @@ test "among a thousand seeds, cost comes first, then depth, and then the lower s
   ranking = List.filled_by(1000, seed => {
     seeds = Seeds { first: u32(seed), last: u32(seed) }
     :planned(found) = plan(messages, 16, seeds) else panic("no limit is tight")
-    (total_cost(messages, found.probes).units, Int(found.slots.depth), u32(seed))
+    (finding_cost(messages, found.probes).units, Int(found.slots.depth), u32(seed))
   })
 
   expect chosen_seed(messages, 16, 0, 999) == ranking.sorted()[0].2

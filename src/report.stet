@@ -2,7 +2,7 @@
 import unicode
 import ./evidence { count_contested, is_crowd }
 import ./messages { Message, Rate, id_text, is_plannable }
-import ./planner { Plan, Seeds, keeps_promises, total_cost }
+import ./planner { Plan, Seeds, keeps_promises, finding_cost }
 import ./probing { Hashing, SlotCount }
 import ./slot_table { Entry, SlotTable }
 
@@ -25,7 +25,7 @@ pub fn planned(messages: [Message], plan: Plan, seeds: Seeds) -> Text {
 fn cost_text(messages: [Message], plan: Plan) -> Text {
   proved require is_plannable(messages) and keeps_promises(plan, messages)
 
-  cost = total_cost(messages, plan.probes)
+  cost = finding_cost(messages, plan.probes)
   weight = messages.sum(message => Int(message.weight))
   if weight == 0 { return rate_text(cost) }
   mean = Rate.from_ratio(cost.units, weight, :half_up) else panic("the mean is within the depth")
