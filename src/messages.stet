@@ -1,4 +1,5 @@
-// The list of messages that the control unit accepts, and how it's read from CSV.
+// The list of messages that the control unit accepts, the bus's traffic, and how both are read from
+// CSV.
 import csv
 import ./probing { Probes, max_slots }
 
@@ -12,6 +13,9 @@ pub type Weight = Int where 0 <= it <= max_weight
 
 pub data Message { name: Text, id: u32, weight: Weight, limit: Probes }
 
+// An identifier that's sent on the bus, whichever unit it's for.
+pub data Frame { id: u32, weight: Weight }
+
 // What planning relies on: a lookup can tell the messages apart, and no cost overflows.
 pub spec fn is_plannable(messages: [Message]) -> Bool {
   messages.all_distinct(message => message.id) and total_weight(messages) <= max_weight
@@ -19,20 +23,24 @@ pub spec fn is_plannable(messages: [Message]) -> Bool {
 
 pub spec fn total_weight(messages: [Message]) -> Int { messages.sum(message => message.weight) }
 
+pub spec fn traffic_weight(frames: [Frame]) -> Int { frames.sum(frame => frame.weight) }
+
 pub fn id_text(id: u32) -> Text { "0x{Int(id).hex(3).upper_ascii()}" }
 
-pub table Problem | advice: Str {
-  utf16           | "the file is in UTF-16, so save it as UTF-8"
-  missing_column  | "the first line must name the columns name, id, frequency and max_probes"
-  bad_name        | "name must consist of ASCII letters, digits and underscores"
-  bad_id          | "id must fit in 32 bits, and be hexadecimal with 0x or decimal with no leading zero"
-  bad_frequency   | "frequency must be from 0 to 1000000000, with at most three decimal places"
-  bad_limit       | "max_probes must be a whole number, and at least 1"
-  repeated_name   | "an earlier message has the same name"
-  repeated_id     | "an earlier message has the same id"
-  too_frequent    | "the frequencies add up to more than 1000000000, so use a shorter unit of time"
-  too_many        | "there are more messages than the largest table's 1048576 slots"
-  no_messages     | "there are no messages"
+pub table Problem        | advice: Str {
+  utf16                  | "the file is in UTF-16, so save it as UTF-8"
+  missing_column         | "the first line must name the columns name, id, frequency and max_probes"
+  missing_traffic_column | "the first line must name the columns id and frequency"
+  bad_name               | "name must consist of ASCII letters, digits and underscores"
+  bad_id                 | "id must fit in 32 bits, and be hexadecimal with 0x or decimal with no leading zero"
+  bad_frequency          | "frequency must be from 0 to 1000000000, with at most three decimal places"
+  bad_limit              | "max_probes must be a whole number, and at least 1"
+  repeated_name          | "an earlier message has the same name"
+  repeated_id            | "an earlier message has the same id"
+  too_frequent           | "the frequencies add up to more than 1000000000, so use a shorter unit of time"
+  too_many               | "there are more messages than the largest table's 1048576 slots"
+  too_many_frames        | "there are more than 1048576 rows"
+  no_messages            | "there are no messages"
 }
 
 pub data BadLine { line: Int, problem: Problem }
@@ -42,22 +50,57 @@ pub fn parse(file: [u8]) -> List<Message> {
   claim if succeeds { 1 <= result.size <= max_slots and is_plannable(result) }
   claim if succeeds { result.all_distinct(message => message.name) }
 
+  var list = Collected {}
+  each_row(file, list_layout, row => list.add(parse_message(row)))
+  if list.messages.is_empty() { fail BadLine { line: 1, problem: :no_messages } }
+  list.messages
+}
+
+// Returns every row of the bus's traffic, in the file's order. There may be none.
+pub fn parse_traffic(file: [u8]) -> List<Frame> {
+  claim if succeeds {
+    result.size <= max_slots and traffic_weight(result) <= max_weight
+  }
+
+  claim if succeeds { result.all_distinct(frame => frame.id) }
+
+  var traffic = CollectedTraffic {}
+  each_row(file, traffic_layout, row => traffic.add(parse_frame(row.cell(0), row.cell(1))))
+  traffic.frames
+}
+
+// The columns that one kind of file needs. It may have others, which are ignored.
+data Layout { headings: List<Text>, if_missing: Problem }
+
+const traffic_layout = Layout { headings: ["id", "frequency"], if_missing: :missing_traffic_column }
+
+const list_layout = Layout {
+  headings: ["name", "id", "frequency", "max_probes"],
+  if_missing: :missing_column,
+}
+
+// Where a layout's headings are, in a row of `count` cells.
+data Columns { positions: List<Size>, count: Size }
+
+data Row { cells: [Text], positions: [Size] }
+
+// The cell below the heading that has this position in the layout.
+fn Row.cell(self, heading: Size) -> Str { @cells[@positions[heading]].trim() }
+
+fn each_row(file: [u8], layout: Layout, add: fn(Row) fails Problem) {
   if file is [0xff, 0xfe, ..] | [0xfe, 0xff, ..] { fail BadLine { line: 1, problem: :utf16 } }
 
   // The cells that are used have to be ASCII, so the encoding of the others doesn't matter.
   text = file.utf8_lossy()
-  var reader = csv.reader(text, find_separator(text))
-  columns = read_columns(edit reader)
+  var reader = csv.reader(text, find_separator(text, layout))
+  columns = read_columns(edit reader, layout)
 
-  var list = Collected {}
   while reader.next() {
     line = reader.line
     if reader.row.size != columns.count { fail csv.ParseError { line, kind: :wrong_cell_count } }
-    list.add(parse_message(reader.row, columns)) catch problem { fail BadLine { line, problem } }
+    row = Row { cells: reader.row, positions: columns.positions }
+    add(row) catch problem { fail BadLine { line, problem } }
   }
-
-  if list.messages.is_empty() { fail BadLine { line: 1, problem: :no_messages } }
-  list.messages
 }
 
 // The tab comes first, since trimming the headings would hide it from the others.
@@ -65,36 +108,29 @@ const separators: List<csv.Separator> = ['\t', ',', ';', '|']
 
 // The separator is the one that gives the headings, since a guess can be misled by another column's
 // commas. If none does, the guess decides which of their complaints the user sees.
-fn find_separator(text: Str) -> csv.Separator {
+fn find_separator(text: Str, layout: Layout) -> csv.Separator {
   for separator in separators {
     var reader = csv.reader(text, separator)
-    _ = read_columns(edit reader) catch _ { continue }
+    _ = read_columns(edit reader, layout) catch _ { continue }
     return separator
   }
 
   csv.guess_separator(text)
 }
 
-// Where a message's cells are, in a row of `count` cells.
-data Columns { name: Size, id: Size, frequency: Size, max_probes: Size, count: Size }
-
 // csv.named_reader would refuse a repeated heading even among the columns that are ignored.
-fn read_columns(edit reader: csv.Reader) -> Columns {
-  if not reader.next() { fail BadLine { line: 1, problem: :missing_column } }
+fn read_columns(edit reader: csv.Reader, layout: Layout) -> Columns {
+  if not reader.next() { fail BadLine { line: 1, problem: layout.if_missing } }
+  line = reader.line
   headings = reader.row.map(heading => heading.trim().lower_ascii())
-  Columns {
-    name: find_column(headings, "name", reader.line),
-    id: find_column(headings, "id", reader.line),
-    frequency: find_column(headings, "frequency", reader.line),
-    max_probes: find_column(headings, "max_probes", reader.line),
-    count: headings.size,
+  var positions = List<Size>()
+  for heading in layout.headings {
+    column = headings.find(heading) else fail BadLine { line, problem: layout.if_missing }
+    if headings[column + 1..].has(heading) { fail csv.ParseError { line, kind: :duplicate_column } }
+    positions.push(column)
   }
-}
 
-fn find_column(headings: [Text], heading: Str, line: Size) -> Size {
-  column = headings.find(heading) else fail BadLine { line, problem: :missing_column }
-  if headings[column + 1..].has(heading) { fail csv.ParseError { line, kind: :duplicate_column } }
-  column
+  Columns { positions, count: headings.size }
 }
 
 // The messages read so far, and what the rules about the whole list need to know of them.
@@ -119,15 +155,35 @@ fn Collected.add(edit self, take message: Message) {
   @messages.push(message)
 }
 
-fn parse_message(cells: [Text], columns: Columns) -> Message {
-  name = cells[columns.name].trim()
+// The same for the bus's traffic.
+type CollectedTraffic { frames: List<Frame> = [], ids: Set<u32> = Set(), weight: Weight = 0 }
+  where frames.size <= max_slots
+  claim every frame in @frames { @ids.has(frame.id) }
+  claim @frames.all_distinct(frame => frame.id)
+  claim @weight == traffic_weight(@frames)
+
+fn CollectedTraffic.add(edit self, frame: Frame) {
+  if @ids.has(frame.id) { fail Problem.repeated_id }
+  if @frames.size == max_slots { fail Problem.too_many_frames }
+  @weight = Weight.of(@weight + frame.weight) else fail Problem.too_frequent
+  @ids.add(frame.id)
+  @frames.push(frame)
+}
+
+fn parse_message(row: Row) -> Message {
+  name = row.cell(0)
   if not is_c_word(name) { fail Problem.bad_name }
-  id = parse_id(cells[columns.id].trim()) else fail Problem.bad_id
-  frequency = Rate.read(cells[columns.frequency].trim()) else fail Problem.bad_frequency
-  weight = Weight.of(frequency.units) else fail Problem.bad_frequency
-  max_probes = cells[columns.max_probes].trim().to_int() else fail Problem.bad_limit
+  frame = parse_frame(row.cell(1), row.cell(2))
+  max_probes = row.cell(3).to_int() else fail Problem.bad_limit
   limit = Probes.of(max_probes) else fail Problem.bad_limit
-  Message { name, id, weight, limit }
+  Message { name, id: frame.id, weight: frame.weight, limit }
+}
+
+fn parse_frame(id: Str, frequency: Str) -> Frame {
+  number = parse_id(id) else fail Problem.bad_id
+  rate = Rate.read(frequency) else fail Problem.bad_frequency
+  weight = Weight.of(rate.units) else fail Problem.bad_frequency
+  Frame { id: number, weight }
 }
 
 // Whether the text can be part of a name in C.

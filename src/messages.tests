@@ -78,3 +78,43 @@ test "damaged input is read or refused, without a panic" (position: u16, new_byt
   messages = parse(input) catch _ { return }
   expect 1 <= messages.size <= 2
 }
+
+test "the traffic needs only id and frequency, whatever its other columns hold" {
+  separator = each(",", ";", "\t", "|")
+  text = "name,Frequency,max_probes,NAME, ID\r\nEngine speed,0.25,0,,0x0B4\r\n\r\nTür,0,many,,7\r\n"
+  expect parse_traffic(text.replace(",", separator))
+    == [Frame { id: 0xb4, weight: 250 }, Frame { id: 7, weight: 0 }]
+}
+
+test "the traffic may have no rows, but it needs its headings" {
+  expect parse_traffic(each("id,frequency", "Name;ID;Frequency\n\n")).is_empty()
+  expect parse_traffic(each("", "id\n1\n", "name,frequency\n", "1,2\n")) fails BadLine {
+    line: 1,
+    problem: :missing_traffic_column,
+  }
+
+  expect parse_traffic("id,frequency,ID\n") fails csv.ParseError { kind: :duplicate_column, .. }
+}
+
+fn traffic_problem_on_line_3(line: Str) -> Problem? {
+  _ = parse_traffic("id,frequency\n0x10,1\n{line}\n") catch BadLine { line: 3, problem } {
+    return problem
+  }
+
+  none
+}
+
+test "the traffic is held to the list's rules and limits" {
+  for id in ["", "080", "0x100000000"] { expect traffic_problem_on_line_3("{id},1") == :bad_id }
+  for frequency in ["", "-1", "0.0001", "1000000000.001"] {
+    expect traffic_problem_on_line_3("1,{frequency}") == :bad_frequency
+  }
+
+  expect traffic_problem_on_line_3("16,1") == :repeated_id
+  expect traffic_problem_on_line_3("1,999999999") is none
+  expect traffic_problem_on_line_3("1,999999999.001") == :too_frequent
+  expect parse_traffic("id,frequency\n1,2,5\n") fails csv.ParseError { line: 2, .. }
+
+  utf16: [u8] = [0xff, 0xfe, 'i', 0]
+  expect parse_traffic(utf16) fails BadLine { line: 1, problem: :utf16 }
+}
