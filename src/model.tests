@@ -2,8 +2,8 @@
 // probing sequence with the program.
 import graph
 import random
-import ./messages { Message }
-import ./probing { Hashing }
+import ./messages { Frame, Message }
+import ./probing { Hashing, Probes }
 
 // Random messages, among which ties and zero frequencies are common.
 pub fn draw_messages(draw: u64, count: Size, limits: [Int]) -> List<Message> {
@@ -18,6 +18,42 @@ pub fn draw_messages(draw: u64, count: Size, limits: [Int]) -> List<Message> {
   }
 
   messages
+}
+
+// Random traffic, some of which has the identifiers that `draw_messages` gives for the same draw.
+pub fn draw_traffic(draw: u64, count: Size) -> List<Frame> {
+  var rng = random.new(~draw), bus = List<Frame>()
+  for message in draw_messages(draw, count, [1]) {
+    bus.push(Frame {
+      id: if rng.below(4) == 0 { message.id } else { message.id | 0x8000_0000 },
+      weight: if rng.below(2) == 0 { rng.below(3) } else { rng.below(1000) },
+    })
+  }
+
+  bus
+}
+
+// What a placement takes to reject the unlisted frames. A lookup ends at an empty slot, or as deep
+// as the deepest message.
+pub fn rejection_by_hand(
+  messages: [Message],
+  hashing: Hashing,
+  probes: [Probes],
+  bus: [Frame],
+) -> Int {
+  taken = List.filled_by(messages.size, row => hashing.slot_at(messages[row].id, probes[row]))
+  var cost = 0
+  for frame in bus {
+    if messages.any(message => message.id == frame.id) { continue }
+    var probe = 1
+    while taken.has(hashing.slot_at(frame.id, probe)) and probes.any(deeper => deeper > probe) {
+      probe += 1
+    }
+
+    cost += frame.weight * probe
+  }
+
+  cost
 }
 
 // The lowest cost of any valid placement, by trying them all.

@@ -1,0 +1,40 @@
+// The frames on the bus that are for other units, and what it takes to reject them.
+import ./messages { Frame, Message, Rate, max_weight, traffic_weight }
+import ./probing { max_slots }
+import ./slot_table { SlotTable }
+
+pub data Traffic {
+  others: List<Frame>,
+  skipped: Size,  // How many of the bus's identifiers are in the message list.
+}
+
+pub fn Traffic.new(bus: [Frame], messages: [Message]) -> Traffic {
+  claim result.others == bus.filter(frame => not messages.any(message => message.id == frame.id))
+  claim result.others.size + result.skipped == bus.size
+  claim traffic_weight(result.others) <= traffic_weight(bus)
+
+  listed = Set.of(messages.map(message => message.id))
+  others = bus.filter(frame => not listed.has(frame.id))
+  Traffic { skipped: bus.size - others.size, others }
+}
+
+// The sum of frequency × the probes that the table's lookup takes.
+pub spec fn weighted_probes(built: SlotTable, others: [Frame]) -> Int {
+  others.sum(frame => frame.weight * built.lookup(frame.id).probes)
+}
+
+pub fn rejection_cost(built: SlotTable, others: [Frame]) -> Rate {
+  proved require traffic_weight(others) <= max_weight and built.depth <= max_slots
+  claim result.units == weighted_probes(built, others)
+  claim 0 <= result.units <= max_weight * max_slots
+  claim never panics
+
+  var cost = 0
+  for at, frame in others {
+    invariant 0 <= cost <= traffic_weight(others[..at]) * max_slots
+
+    cost += frame.weight * built.lookup(frame.id).probes
+  }
+
+  Rate.units(cost)
+}
