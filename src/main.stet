@@ -71,7 +71,7 @@ fn print_report(text: Str) {
 fn run(options: Options) {
   // It plans once, for the list that was read and the size and seeds that were asked for.
   claim planner.plan.calls.size <= 1
-  claim before planner.plan(list, size, seeds) {
+  claim before planner.plan(list, size, seeds, _) {
     read_messages(options.input) returned list
       and size == (options.slots else default_size(list.size))
       and is_table_size(size)
@@ -81,7 +81,7 @@ fn run(options: Options) {
 
   // The header and the reports are all made from that answer, unchanged.
   claim before c_header.render(list, built, _) {
-    any planner.plan(planned_list, _, _) returned outcome {
+    any planner.plan(planned_list, _, _, _) returned outcome {
       planned_list == list and outcome is :planned(found) and found.slots == built
     }
   }
@@ -89,15 +89,15 @@ fn run(options: Options) {
   claim before save_header(_, header) { c_header.render returned header }
   claim before print_report(text) { report.planned returned text }
   claim before report.planned(list, found, seeds) {
-    planner.plan(list, _, seeds) returned :planned(found)
+    planner.plan(list, _, seeds, _) returned :planned(found)
   }
 
   claim before report.crowded(list, hashing, rows, seeds) {
-    planner.plan(list, _, seeds) returned :crowded(hashing, rows)
+    planner.plan(list, _, seeds, _) returned :crowded(hashing, rows)
   }
 
   claim before report.overfull(count, size) {
-    any planner.plan(list, planned_size, _) returned :overfull {
+    any planner.plan(list, planned_size, _, _) returned :overfull {
       count == list.size and size == planned_size
     }
   }

@@ -4,10 +4,11 @@ import ./evidence {
   costs_at_least, crowd_rules_out_placement, is_cheapest, is_crowd, is_impossible, is_valid,
   weighted_cost,
 }
-import ./messages { Message, Rate, is_plannable, max_weight, total_weight }
+import ./messages { Frame, Message, Rate, is_plannable, max_weight, total_weight, traffic_weight }
 import ./probing { Hashing, Probes, SlotCount, max_slots }
 import ./slot_table { Lookup, SlotTable }
-import ./solver { insertion_order, is_order, solve }
+import ./solver { insertion_order, solve }
+import ./traffic { rejection_cost, weighted_probes }
 
 pub data Seeds { first: u32, last: u32 } where first <= last
 
@@ -20,16 +21,27 @@ pub type Outcome =
   | crowded(hashing: Hashing, rows: List<Size>)  // These messages compete for too few slots.
   | overfull  // There are more messages than slots, so no seed can help.
 
-pub fn plan(messages: [Message], size: SlotCount, seeds: Seeds) -> Outcome {
-  proved require is_plannable(messages)
+// The other units' frames only decide between the seeds. They have no effect on a seed's placement.
+pub fn plan(messages: [Message], size: SlotCount, seeds: Seeds, others: [Frame] = []) -> Outcome {
+  proved require is_plannable(messages) and traffic_weight(others) <= max_weight
   claim if result is :planned(found) {
     found.slots.hashing.size == size
       and seeds.has(found.slots.hashing.seed)
       and keeps_promises(found, messages)
   }
 
-  // No seed that was asked for has a cheaper table.
+  // The table is its seed's own, and no seed that was asked for has one with a lower total.
+  claim if result is :planned(found) { own_plan(messages, found.slots.hashing) == found }
   claim if result is :planned(found) {
+    every seed: u32 {
+      if seeds.has(seed) and own_plan(messages, Hashing { size, seed }) is some(rival) {
+        found.total(messages, others) <= rival.total(messages, others)
+      }
+    }
+  }
+
+  // With no other traffic, no seed has any valid placement that's cheaper.
+  claim if others.is_empty() and result is :planned(found) {
     every seed: u32 {
       if seeds.has(seed) {
         costs_at_least(messages, Hashing { size, seed }, weighted_cost(messages, found.probes))
@@ -54,7 +66,7 @@ pub fn plan(messages: [Message], size: SlotCount, seeds: Seeds) -> Outcome {
 
   if messages.size > size { return :overfull }
   order = insertion_order(messages)
-  hashing = Hashing { size, seed: best_seed(messages, order, size, seeds) }
+  hashing = Hashing { size, seed: best_seed(messages, others, order, size, seeds) }
   match solve(messages, order, hashing) {
     :placed(probes) => :planned(Plan { slots: SlotTable(messages, hashing, probes), probes })
     :crowded(crowd) => {
@@ -62,6 +74,21 @@ pub fn plan(messages: [Message], size: SlotCount, seeds: Seeds) -> Outcome {
       :crowded(hashing, crowd.rows)
     }
   }
+}
+
+// The table that a seed gets from the message list alone, if it has one.
+pub spec fn own_plan(messages: [Message], hashing: Hashing) -> Plan? {
+  require is_plannable(messages)
+
+  if messages.size > hashing.size { return none }
+  :placed(probes) = solve(messages, insertion_order(messages), hashing) else return none
+  Plan { slots: SlotTable(messages, hashing, probes), probes }
+}
+
+// What the table's lookup takes to find the messages and to reject the other frames.
+pub spec fn Plan.total(self, messages: [Message], others: [Frame]) -> Int {
+  messages.sum(message => message.weight * @slots.lookup(message.id).probes)
+    + weighted_probes(@slots, others)
 }
 
 pub spec fn keeps_promises(found: Plan, messages: [Message]) -> Bool {
@@ -100,80 +127,88 @@ pub fn finding_cost(messages: [Message], probes: [Probes]) -> Rate {
 }
 
 // The lowest score wins, and the fields are compared in this order.
-data Score { unplaced: Int = 0, cost: Rate = 0, depth: Int = 0, seed: u32 }
+data Score { unplaced: Size = 0, total: Rate = 0, weighted: Rate = 0, depth: Int = 0, seed: u32 }
 
 Score is Ordered
 
-// Whether a score that promises a table has one behind it, at that cost.
-spec fn Score.is_earned(self, messages: [Message], size: SlotCount) -> Bool {
-  @unplaced > 0
-    or (@unplaced == 0 and any probes: List<Probes> {
-      is_valid(messages, Hashing { size, seed: @seed }, probes)
-        and weighted_cost(messages, probes) == @cost.units
-    })
+// Whether the score says truly if its seed has a table, and at what total.
+spec fn Score.is_earned(self, messages: [Message], others: [Frame], size: SlotCount) -> Bool {
+  require is_plannable(messages)
+
+  found = own_plan(messages, Hashing { size, seed: @seed }) else return @unplaced > 0
+  @unplaced == 0 and @total.units == found.total(messages, others)
 }
 
-// Whether no placement with this hashing would do better than the score.
-spec fn Score.is_unbeaten(self, messages: [Message], hashing: Hashing) -> Bool {
-  if @unplaced > 0 {
-    is_impossible(messages, hashing)
-  } else {
-    costs_at_least(messages, hashing, @cost.units)
-  }
+// Whether this hashing's own table, if it has one, does no better than the score.
+spec fn Score.is_unbeaten(self, messages: [Message], others: [Frame], hashing: Hashing) -> Bool {
+  require is_plannable(messages)
+
+  rival = own_plan(messages, hashing) else return true
+  @unplaced == 0 and @total.units <= rival.total(messages, others)
 }
 
-spec fn can_solve(messages: [Message], order: [Size], size: SlotCount) -> Bool {
-  is_plannable(messages) and is_order(order, messages.size) and messages.size <= size
+spec fn can_solve(messages: [Message], others: [Frame], order: [Size], size: SlotCount) -> Bool {
+  is_plannable(messages)
+    and traffic_weight(others) <= max_weight
+    and messages.size <= size
+    and order == insertion_order(messages)
 }
 
-fn score(messages: [Message], order: [Size], hashing: Hashing) -> Score {
-  proved require can_solve(messages, order, hashing.size)
+fn score(messages: [Message], others: [Frame], order: [Size], hashing: Hashing) -> Score {
+  proved require can_solve(messages, others, order, hashing.size)
   claim result.seed == hashing.seed
-  claim result.is_earned(messages, hashing.size) and result.is_unbeaten(messages, hashing)
+  claim result.is_earned(messages, others, hashing.size)
+  claim result.is_unbeaten(messages, others, hashing)
   claim never panics
   claim terminates
 
   match solve(messages, order, hashing) {
-    :crowded(crowd) => {
-      proof crowd_rules_out_placement(messages, hashing, crowd.rows)
-      Score { unplaced: messages.size - crowd.placed_before, seed: hashing.seed }
-    }
-    :placed(probes) => Score {
-      cost: finding_cost(messages, probes),
-      depth: probes.max() else 1,
-      seed: hashing.seed,
+    :crowded(crowd) => Score { unplaced: messages.size - crowd.placed_before, seed: hashing.seed }
+    :placed(probes) => {
+      weighted = finding_cost(messages, probes)
+
+      // The table is only built if there's something to look up in it.
+      var total = weighted
+      if not others.is_empty() {
+        total += rejection_cost(SlotTable(messages, hashing, probes), others)
+      }
+
+      Score { total, weighted, depth: probes.max() else 1, seed: hashing.seed }
     }
   }
 }
 
-// Whether each placement that a rival hashing allows is matched by one of these that costs no more.
-spec fn is_as_good(messages: [Message], hashing: Hashing, rival: Hashing) -> Bool {
-  every theirs: List<Probes> {
-    if is_valid(messages, rival, theirs) {
-      any ours: List<Probes> {
-        is_valid(messages, hashing, ours)
-          and weighted_cost(messages, ours) <= weighted_cost(messages, theirs)
-      }
-    }
-  }
+// Whether this hashing's own table is as good as the rival's, if the rival has one.
+spec fn is_as_good(messages: [Message], others: [Frame], hashing: Hashing, rival: Hashing) -> Bool {
+  require is_plannable(messages)
+
+  theirs = own_plan(messages, rival) else return true
+  ours = own_plan(messages, hashing) else return false
+  ours.total(messages, others) <= theirs.total(messages, others)
 }
 
 // Enough that a few slow seeds don't leave the other cores idle.
 const batches = 256
 
-fn best_seed(messages: [Message], order: [Size], size: SlotCount, seeds: Seeds) -> u32 {
-  proved require can_solve(messages, order, size)
+fn best_seed(
+  messages: [Message],
+  others: [Frame],
+  order: [Size],
+  size: SlotCount,
+  seeds: Seeds,
+) -> u32 {
+  proved require can_solve(messages, others, order, size)
   claim seeds.has(result)
   claim every seed: u32 {
     if seeds.has(seed) {
-      is_as_good(messages, Hashing { size, seed: result }, Hashing { size, seed })
+      is_as_good(messages, others, Hashing { size, seed: result }, Hashing { size, seed })
     }
   }
 
   if seeds.first == seeds.last { return seeds.first }
   winners = parallel.filled_by(
     min(Int(seeds.last) - seeds.first + 1, batches),
-    batch => best_of_batch(messages, order, size, Seeds {
+    batch => best_of_batch(messages, others, order, size, Seeds {
       first: seeds.first + u32(batch),
       last: seeds.last,
     }),
@@ -181,41 +216,47 @@ fn best_seed(messages: [Message], order: [Size], size: SlotCount, seeds: Seeds) 
 
   winner = winners.min() else panic("there's at least one seed")
   prove every seed: u32 {
-    if seeds.has(seed) { winner.is_unbeaten(messages, Hashing { size, seed }) }
+    if seeds.has(seed) { winner.is_unbeaten(messages, others, Hashing { size, seed }) }
   } by {
     local = winners[(seed - seeds.first) % batches]
-    prove winner <= local and local.is_unbeaten(messages, Hashing { size, seed })
+    prove winner <= local and local.is_unbeaten(messages, others, Hashing { size, seed })
   }
 
   winner.seed
 }
 
 // The seeds are dealt out to the batches in turn, so each starts at its own and skips the others'.
-fn best_of_batch(messages: [Message], order: [Size], size: SlotCount, seeds: Seeds) -> Score {
-  proved require can_solve(messages, order, size)
-  claim seeds.has(result.seed) and result.is_earned(messages, size)
+fn best_of_batch(
+  messages: [Message],
+  others: [Frame],
+  order: [Size],
+  size: SlotCount,
+  seeds: Seeds,
+) -> Score {
+  proved require can_solve(messages, others, order, size)
+  claim seeds.has(result.seed) and result.is_earned(messages, others, size)
   claim every seed: u32 {
     if seeds.has(seed) and (seed - seeds.first) % batches == 0 {
-      result.is_unbeaten(messages, Hashing { size, seed })
+      result.is_unbeaten(messages, others, Hashing { size, seed })
     }
   }
 
   claim never panics
   claim terminates
 
-  var best = score(messages, order, Hashing { size, seed: seeds.first })
+  var best = score(messages, others, order, Hashing { size, seed: seeds.first })
   for turn in 1..(Int(seeds.last) - seeds.first) / batches + 1 {
-    invariant seeds.has(best.seed) and best.is_earned(messages, size)
+    invariant seeds.has(best.seed) and best.is_earned(messages, others, size)
     invariant every seed: u32 {
       if seeds.has(seed)
           and seed < seeds.first + turn * batches
           and (seed - seeds.first) % batches == 0 {
-        best.is_unbeaten(messages, Hashing { size, seed })
+        best.is_unbeaten(messages, others, Hashing { size, seed })
       }
     }
 
     seed = u32(seeds.first + turn * batches)
-    best = min(best, score(messages, order, Hashing { size, seed }))
+    best = min(best, score(messages, others, order, Hashing { size, seed }))
   }
 
   best

@@ -1,4 +1,5 @@
-import ./model { draw_messages, lowest_cost }
+import ./model { draw_messages, draw_traffic, lowest_cost, rejection_by_hand }
+import ./traffic { Traffic }
 
 test "the plan is the cheapest of any seed, and exists if any seed has one" (
   draw: u64,
@@ -89,4 +90,51 @@ test "a table may be full, but not overfull" {
   seeds = Seeds { first: 0xffff_fffe, last: 0xffff_ffff }
   expect plan(draw_messages(1, 8, [8]), 8, seeds) is :planned(_)
   expect plan(draw_messages(1, 9, [8]), 8, seeds) is :overfull
+}
+
+// Each seed's costs, as they're ranked, for the placement that it gets with no other traffic.
+fn rank_seeds(messages: [Message], bus: [Frame], count: Size) -> List<(Int, Int, Int, u32)> {
+  var ranking = List<(Int, Int, Int, u32)>()
+  for number in 0..count {
+    seed = u32(number)
+    :planned(own) = plan(messages, 8, Seeds { first: seed, last: seed }) else continue
+    weighted = finding_cost(messages, own.probes).units
+    total = weighted + rejection_by_hand(messages, own.slots.hashing, own.probes, bus)
+    ranking.push((total, weighted, own.slots.depth, seed))
+  }
+
+  ranking.sorted()
+}
+
+test "other traffic picks the seed with the lowest total, and leaves its table alone" (draw: u64) {
+  messages = draw_messages(draw, 7, [1, 1, 2, 8])
+  bus = draw_traffic(draw, 12)
+  outcome = plan(messages, 8, Seeds { first: 0, last: 5 }, Traffic(bus, messages).others)
+  seed = rank_seeds(messages, bus, 6).first()?.3
+  if seed is some(best) {
+    expect outcome == plan(messages, 8, Seeds { first: best, last: best })
+  } else {
+    expect outcome == plan(messages, 8, Seeds { first: 0, last: 5 })
+  }
+}
+
+test "equal totals go to the lower weighted cost, then the depth, and then the lower seed" {
+  var decided_by_weighted = 0, decided_by_depth = 0, decided_by_seed = 0
+  for draw in 0..200 {
+    var messages = draw_messages(u64(draw), 7, [8]), bus = draw_traffic(u64(draw), 4)
+    for row, edit message in messages { message.weight = row % 2 }
+    for edit frame in bus { frame.weight = 1 }
+
+    [best, second, ..] = rank_seeds(messages, bus, 12) else panic("no limit is tight")
+    outcome = plan(messages, 8, Seeds { first: 0, last: 11 }, Traffic(bus, messages).others)
+    expect outcome is :planned(found) and found.slots.hashing.seed == best.3
+
+    // These are the ties that the next rule would have decided the other way.
+    if best.0 != second.0 { continue }
+    if best.1 < second.1 and (best.2, best.3) > (second.2, second.3) { decided_by_weighted += 1 }
+    if best.1 == second.1 and best.3 > second.3 { decided_by_depth += 1 }
+    if (best.1, best.2) == (second.1, second.2) { decided_by_seed += 1 }
+  }
+
+  expect decided_by_weighted > 0 and decided_by_depth > 0 and decided_by_seed > 0
 }
