@@ -4,10 +4,11 @@ import csv
 import io
 import system
 import ./c_header
-import ./messages { BadLine, Message, parse }
+import ./messages { BadLine, Frame, Message, parse, parse_traffic }
 import ./planner { Seeds }
 import ./probing { default_size, is_table_size }
 import ./report
+import ./traffic { Traffic, others_in }
 
 // Arranges a control unit's message identifiers in a double-hashed table, and reports the costs.
 data Options {
@@ -17,6 +18,7 @@ data Options {
   slots: TableSize?,  // a power of two or a prime (default: a power of two, at most 75% full)
   seeds: SeedCount = 1000,  // how many seeds to try
   first_seed: u32 = 0,  // the seed to start from
+  others: cli.File?,  // a CSV file of the bus's traffic, with the columns id and frequency
 } where seeds + first_seed <= 1 << 32, "--first-seed and --seeds go past the last seed, 4294967295"
 
 Options is cli.Cli { input as "MESSAGES", out as "-o --out" }
@@ -24,19 +26,23 @@ Options is cli.Cli { input as "MESSAGES", out as "-o --out" }
 type TableSize = Int where is_table_size(it), "must be a power of two or a prime, up to 1048576"
 type SeedCount = Int where 1 <= it <= 1 << 32
 
-// The only write is the all-or-nothing save of the header, and only to a file that isn't the list.
+// The only write is the all-or-nothing save of the header, and only to a file that isn't an input.
 claim never uses files except [files.read, io.save_or_print]
 
 claim before io.save_or_print(out, _) {
-  any io.read(input, _) returned _ {
+  io.read returned _ and every io.read(input, _) returned _ {
     out is some(path) and io.is_same_file(input, path) returned false
   }
 }
 
 type Failure = no_table(explanation: Text) | bad_input(Text) | lost_output(Text)
 
-fn read_messages(file: cli.File) -> List<Message> {
-  parse(io.read(file.path())) catch e {
+fn read_messages(file: cli.File) -> List<Message> { read_csv(file, bytes => parse(bytes)) }
+
+fn read_traffic(file: cli.File) -> List<Frame> { read_csv(file, bytes => parse_traffic(bytes)) }
+
+fn read_csv<T: Owned>(file: cli.File, parser: fn([u8]) -> T fails csv.ParseError | BadLine) -> T {
+  parser(io.read(file.path())) catch e {
     fail Failure.bad_input(match e {
       io.Error(reason) => "{reason}"
       csv.ParseError(reason) => "{file.text()}: {reason}"
@@ -45,11 +51,9 @@ fn read_messages(file: cli.File) -> List<Message> {
   }
 }
 
-fn refuse_overwriting(input: cli.File, out: cli.File) {
+fn refuse_overwriting(input: cli.File, out: cli.File, contents: Str) {
   is_same = io.is_same_file(input.path(), out.path()) catch e { fail Failure.lost_output("{e}") }
-  if is_same {
-    fail Failure.bad_input("--out would overwrite the message list")
-  }
+  if is_same { fail Failure.bad_input("--out would overwrite {contents}") }
 }
 
 fn save_header(out: cli.File, header: Str) {
@@ -88,8 +92,13 @@ fn run(options: Options) {
 
   claim before save_header(_, header) { c_header.render returned header }
   claim before print_report(text) { report.planned returned text }
-  claim before report.planned(list, found, seeds) {
-    planner.plan(list, _, seeds, _) returned :planned(found)
+  claim before report.planned(list, found, seeds, traffic) {
+    planner.plan(list, _, seeds, others_in(traffic)) returned :planned(found)
+      and if options.others is some(file) {
+        any read_traffic(source) returned bus { source == file and traffic == Traffic(bus, list) }
+      } else {
+        traffic is none
+      }
   }
 
   claim before report.crowded(list, hashing, rows, seeds) {
@@ -110,11 +119,17 @@ fn run(options: Options) {
   claim if succeeds and options.out is some(out) { save_header(out, _) returned _ }
 
   messages = read_messages(options.input)
-  if options.out is some(out) { refuse_overwriting(options.input, out) }
+  traffic = if options.others is some(file) { Traffic(read_traffic(file), messages) } else { none }
+  if options.out is some(out) {
+    refuse_overwriting(options.input, out, "the message list")
+    if options.others is some(file) {
+      refuse_overwriting(file, out, "the bus's traffic, {file.text()}")
+    }
+  }
 
   size = options.slots else default_size(messages.size)
   seeds = Seeds { first: options.first_seed, last: u32(options.seeds - 1 + options.first_seed) }
-  plan = match planner.plan(messages, size, seeds) {
+  plan = match planner.plan(messages, size, seeds, others_in(traffic)) {
     :planned(found) => found
     :crowded(hashing, rows) => fail Failure.no_table(report.crowded(messages, hashing, rows, seeds))
     :overfull => fail Failure.no_table(report.overfull(messages.size, size))
@@ -124,7 +139,7 @@ fn run(options: Options) {
     save_header(out, c_header.render(messages, plan.slots, options.prefix))
   }
 
-  print_report(report.planned(messages, plan, seeds))
+  print_report(report.planned(messages, plan, seeds, traffic))
 }
 
 fn complain(exit_code: u8, message: Str) -> u8 {

@@ -299,3 +299,103 @@ test "whatever fails, the header is the old one or the new one" with scenarios {
 test "two runs that write one header act as if one ran after the other" with scenarios {
   with_tool(() => check_concurrent("in.csv -o t.h --slots 3 --seeds 4", "in.csv -o t.h --seeds 4"))
 }
+
+const six_messages = """
+  name,id,frequency,max_probes
+  Brake,0x0A0,200,1
+  Steering,0x0C2,100,2
+  Wheels,0x1A0,47,3
+  Gear,0x2C0,19,4
+  Door,0x470,2.3,5
+  Odometer,0x520,0.5,5
+  """
+
+const whole_bus = """
+  Name;ID;Frequency;Sender
+  Brake;0x0A0;150;ESP
+  Engine speed;0x0B4;100;ECM
+  Torque;0x120;100;ECM
+  Battery;0x2F1;50;BMS
+  Door;1136;2;BCM
+  Radio;0x5E0;0.25;HU
+  Fuel;0x98FEF200;10;ECM
+  """
+
+const four_seeds = "list.csv --slots 8 --first-seed 23 --seeds 4"
+
+fn with_bus(scene: fn()) {
+  scenarios.run(
+    main,
+    autostart: false,
+    files: [("list.csv", six_messages), ("bus.csv", whole_bus)],
+    scene,
+  )
+}
+
+test "the seed with the lowest total wins, and the report gives the rejection cost" with scenarios {
+  stdout = """
+    Table:            6 messages in 8 slots
+    Seed:             25 (tried seeds 23 to 26)
+    Weighted cost:    406.8 (1.103 probes per arrival)
+    Other traffic:    5 identifiers, 2 skipped
+    Rejection cost:   580.75 (2.232 probes per arrival)
+    Total cost:       987.55
+    Worst rejection:  3 probes, as for 0x000
+
+    name         id  slot  probes  limit  frequency  cost
+    Brake     0x0A0     2       1      1        200   200
+    Steering  0x0C2     0       1      2        100   100
+    Wheels    0x1A0     7       1      3         47    47
+    Gear      0x2C0     1       3      4         19    57
+    Door      0x470     6       1      5        2.3   2.3
+    Odometer  0x520     3       1      5        0.5   0.5
+
+    """
+  with_bus(() => {
+    expect run_command("{four_seeds} --others bus.csv") == CommandResult { stdout }
+  })
+}
+
+test "traffic that costs nothing only adds its lines to the report" with scenarios {
+  with_bus(() => {
+    plain = run_command(four_seeds).stdout
+    for (bus, count) in [
+      ("id,frequency\n", "0 identifiers, 0 skipped"),
+      ("id,frequency\n0x120,0\n0x0A0,7\n", "1 identifier, 1 skipped"),
+      (six_messages, "0 identifiers, 6 skipped"),
+    ] {
+      write_file("bus.csv", bus)
+      lines = "Other traffic:    {count}\nRejection cost:   0\nTotal cost:       370.3\n"
+      expect run_command("{four_seeds} --others bus.csv")
+        == CommandResult { stdout: plain.replace("Worst", "{lines}Worst") }
+    }
+  })
+}
+
+test "bad traffic is refused by its file's name, even in a row that would be skipped"
+    with scenarios {
+  with_bus(() => {
+    expect_refusal("{four_seeds} --others x.csv", `"x.csv": no such file or folder`)
+    for (bus, problem) in [
+      ("id,frequency\n0x120,100\n0x0B4,5\n288,1\n", "line 4: an earlier message has the same id"),
+      ("id,frequency\n0x0A0,1\n160,1\n", "line 3: an earlier message has the same id"),
+      (
+        "id,frequency\n0x0A0,1000000000\n1,1\n",
+        "line 3: the frequencies add up to more than 1000000000, so use a shorter unit of time",
+      ),
+      ("name,id\n", "line 1: the first line must name the columns id and frequency"),
+    ] {
+      write_file("bus.csv", bus)
+      expect_refusal("{four_seeds} --others bus.csv", "bus.csv: {problem}")
+    }
+  })
+}
+
+test "neither input is overwritten" with scenarios {
+  with_bus(() => {
+    command = "{four_seeds} --others bus.csv"
+    expect_refusal("{command} -o ./bus.csv", "--out would overwrite the bus's traffic, bus.csv")
+    expect_refusal("{command} -o ./list.csv", "--out would overwrite the message list")
+    expect read_file("bus.csv") == whole_bus and read_file("list.csv") == six_messages
+  })
+}

@@ -126,6 +126,21 @@ pub fn finding_cost(messages: [Message], probes: [Probes]) -> Rate {
   Rate.units(cost)
 }
 
+pub data Costs { weighted: Rate, rejection: Rate, total: Rate }
+
+pub fn Plan.costs(self, messages: [Message], others: [Frame]) -> Costs {
+  proved require is_plannable(messages) and keeps_promises(self, messages)
+  proved require traffic_weight(others) <= max_weight
+  claim result.weighted.units == weighted_cost(messages, @probes)
+  claim result.rejection.units == weighted_probes(@slots, others)
+  claim result.total.units == @total(messages, others)
+  claim never panics
+
+  weighted = finding_cost(messages, @probes)
+  rejection = rejection_cost(@slots, others)
+  Costs { weighted, rejection, total: weighted + rejection }
+}
+
 // The lowest score wins, and the fields are compared in this order.
 data Score { unplaced: Size = 0, total: Rate = 0, weighted: Rate = 0, depth: Int = 0, seed: u32 }
 

@@ -1,32 +1,48 @@
 // What the user reads about a plan, or about why there's none.
 import unicode
 import ./evidence { count_contested, is_crowd }
-import ./messages { Message, Rate, id_text, is_plannable }
-import ./planner { Plan, Seeds, keeps_promises, finding_cost }
+import ./messages { Message, Rate, id_text, is_plannable, max_weight, traffic_weight }
+import ./planner { Plan, Seeds, keeps_promises }
 import ./probing { Hashing, SlotCount }
 import ./slot_table { Entry, SlotTable }
+import ./traffic { Traffic, others_in }
 
-pub fn planned(messages: [Message], plan: Plan, seeds: Seeds) -> Text {
+pub fn planned(messages: [Message], plan: Plan, seeds: Seeds, traffic: Traffic?) -> Text {
   proved require is_plannable(messages) and keeps_promises(plan, messages)
+  proved require traffic_weight(others_in(traffic)) <= max_weight
   claim never panics
 
-  hashing = plan.slots.hashing
-  worst = plan.slots.worst_rejection()
-  """
-    Table:            {messages.size.with_noun("message", "messages")} in {slots_text(hashing.size)}
-    Seed:             {hashing.seed} (tried {seeds_text(seeds)})
-    Weighted cost:    {cost_text(messages, plan)}
-    Worst rejection:  {worst.probes.with_noun("probe", "probes")}, as for {id_text(worst.id)}
-
-    {message_costs(messages, plan)}
-    """
+  "{summary(messages, plan, seeds, traffic)}\n{message_costs(messages, plan)}"
 }
 
-fn cost_text(messages: [Message], plan: Plan) -> Text {
+fn summary(messages: [Message], plan: Plan, seeds: Seeds, traffic: Traffic?) -> Text {
   proved require is_plannable(messages) and keeps_promises(plan, messages)
+  proved require traffic_weight(others_in(traffic)) <= max_weight
 
-  cost = finding_cost(messages, plan.probes)
-  weight = messages.sum(message => Int(message.weight))
+  hashing = plan.slots.hashing
+  costs = plan.costs(messages, others_in(traffic))
+  var text = """
+    Table:            {messages.size.with_noun("message", "messages")} in {slots_text(hashing.size)}
+    Seed:             {hashing.seed} (tried {seeds_text(seeds)})
+    Weighted cost:    {cost_text(costs.weighted, messages.sum(message => Int(message.weight)))}
+
+    """
+  if traffic is some(bus) {
+    count = bus.others.size.with_noun("identifier", "identifiers")
+    text.add("""
+      Other traffic:    {count}, {bus.skipped.with_commas()} skipped
+      Rejection cost:   {cost_text(costs.rejection, bus.others.sum(frame => Int(frame.weight)))}
+      Total cost:       {rate_text(costs.total)}
+
+      """)
+  }
+
+  worst = plan.slots.worst_rejection()
+  text + "Worst rejection:  {probes_text(worst.probes)}, as for {id_text(worst.id)}\n"
+}
+
+// A cost, and its mean over arrivals that weigh this much in all.
+fn cost_text(cost: Rate, weight: Int) -> Text {
   if weight == 0 { return rate_text(cost) }
   mean = Rate.from_ratio(cost.units, weight, :half_up) else panic("the mean is within the depth")
   "{rate_text(cost)} ({mean} probes per arrival)"
@@ -123,6 +139,8 @@ pub fn overfull(message_count: Size, size: SlotCount) -> Text {
 }
 
 fn slots_text(count: Int) -> Text { count.with_noun("slot", "slots") }
+
+fn probes_text(count: Int) -> Text { count.with_noun("probe", "probes") }
 
 fn rate_text(rate: Rate) -> Text { rate.text().without_trailing_zeros() }
 

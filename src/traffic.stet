@@ -18,6 +18,11 @@ pub fn Traffic.new(bus: [Frame], messages: [Message]) -> Traffic {
   Traffic { skipped: bus.size - others.size, others }
 }
 
+// Without `--others`, there's nothing to reject.
+pub fn others_in(traffic: read Traffic?) -> [Frame] {
+  if traffic is some(known) { known.others } else { [] }
+}
+
 // The sum of frequency × the probes that the table's lookup takes.
 pub spec fn weighted_probes(built: SlotTable, others: [Frame]) -> Int {
   others.sum(frame => frame.weight * built.lookup(frame.id).probes)
@@ -26,7 +31,7 @@ pub spec fn weighted_probes(built: SlotTable, others: [Frame]) -> Int {
 pub fn rejection_cost(built: SlotTable, others: [Frame]) -> Rate {
   proved require traffic_weight(others) <= max_weight and built.depth <= max_slots
   claim result.units == weighted_probes(built, others)
-  claim 0 <= result.units <= max_weight * max_slots
+  claim 0 <= result.units <= traffic_weight(others) * max_slots
   claim never panics
 
   var cost = 0

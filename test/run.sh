@@ -37,6 +37,22 @@ for link in soft.h hard.h; do
 done
 cmp in.csv original.csv
 
+# So is the bus's traffic.
+printf 'id,frequency\n0x120,100\n' > bus.csv
+cp bus.csv original.csv
+ln -s bus.csv soft_bus.h
+ln bus.csv hard_bus.h
+for link in soft_bus.h hard_bus.h; do
+  expect_exit 2 "$PROGRAM" in.csv --others bus.csv -o "$link"
+  expect_text err "would overwrite the bus's traffic, bus.csv"
+  expect_exit 2 "$PROGRAM" --others "$link" in.csv -o bus.csv
+  expect_text err "would overwrite the bus's traffic, $link"
+done
+cmp bus.csv original.csv
+
+expect_exit 0 "$PROGRAM" --others bus.csv in.csv -o table.h
+expect_text out '1 identifier, 0 skipped'
+
 expect_exit 2 "$PROGRAM" missing
 expect_text err 'no such file or folder'
 
