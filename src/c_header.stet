@@ -1,7 +1,7 @@
 // Writes a plan as a C99 header. Its lookup has to stay in step with probing.stet and
 // SlotTable.lookup, which test/c_lookup.py checks by compiling and running it.
 import ./messages { Message, is_c_word }
-import ./probing { Hashing, first_multiplier, golden_multiplier, second_multiplier }
+import ./probing { Hashing, Probes, first_multiplier, golden_multiplier, second_multiplier }
 import ./slot_table { SlotTable }
 
 // Begins every name in the header, so that one program can have a table for each bus.
@@ -12,13 +12,14 @@ fn is_prefix(text: Str) -> Bool {
   text.get(0) is some(first) and first.is_letter() and is_c_word(text)
 }
 
-pub fn render(messages: [Message], built: SlotTable, prefix: Prefix) -> Text {
+pub fn render(messages: [Message], built: SlotTable, prefix: Prefix, limit: Probes?) -> Text {
   proved require built.holds_only(messages)
   claim never panics
 
+  limit_option = if limit is some(most) { " --max-rejection {most}" } else { "" }
   """
     /* Written by slotplan. Don't edit it: change the message list, and plan again.
-       To repeat it: --slots {built.hashing.size} --first-seed {built.hashing.seed} --seeds 1 --prefix {prefix} */
+       To repeat it: --slots {built.hashing.size} --first-seed {built.hashing.seed} --seeds 1 --prefix {prefix}{limit_option} */
     #ifndef {prefix}_SLOTPLAN_H
     #define {prefix}_SLOTPLAN_H
 

@@ -6,7 +6,8 @@ import system
 import ./c_header
 import ./messages { BadLine, Frame, Message, parse, parse_traffic }
 import ./planner { Seeds }
-import ./probing { default_size, is_table_size }
+import ./probing { Probes, default_size, is_table_size }
+import ./rejection_limit { under_limit }
 import ./report
 import ./traffic { Traffic, others_in }
 
@@ -19,6 +20,7 @@ data Options {
   seeds: SeedCount = 1000,  // how many seeds to try
   first_seed: u32 = 0,  // the seed to start from
   others: cli.File?,  // a CSV file of the bus's traffic, with the columns id and frequency
+  max_rejection: Probes?,  // the most slots that any lookup may read (default: no limit)
 } where seeds + first_seed <= 1 << 32, "--first-seed and --seeds go past the last seed, 4294967295"
 
 Options is cli.Cli { input as "MESSAGES", out as "-o --out" }
@@ -76,7 +78,9 @@ fn run(options: Options) {
   // It plans once, for the list that was read and the size and seeds that were asked for.
   claim planner.plan.calls.size <= 1
   claim before planner.plan(list, size, seeds, _) {
-    read_messages(options.input) returned list
+    (any read_messages(source) returned listed {
+      source == options.input and list == under_limit(listed, options.max_rejection)
+    })
       and size == (options.slots else default_size(list.size))
       and is_table_size(size)
       and seeds.first == options.first_seed
@@ -84,16 +88,17 @@ fn run(options: Options) {
   }
 
   // The header and the reports are all made from that answer, unchanged.
-  claim before c_header.render(list, built, _) {
-    any planner.plan(planned_list, _, _, _) returned outcome {
+  claim before c_header.render(list, built, _, limit) {
+    limit == options.max_rejection and any planner.plan(planned_list, _, _, _) returned outcome {
       planned_list == list and outcome is :planned(found) and found.slots == built
     }
   }
 
   claim before save_header(_, header) { c_header.render returned header }
   claim before print_report(text) { report.planned returned text }
-  claim before report.planned(list, found, seeds, traffic) {
+  claim before report.planned(list, found, seeds, traffic, limit) {
     planner.plan(list, _, seeds, others_in(traffic)) returned :planned(found)
+      and limit == options.max_rejection
       and if options.others is some(file) {
         any read_traffic(source) returned bus { source == file and traffic == Traffic(bus, list) }
       } else {
@@ -118,8 +123,8 @@ fn run(options: Options) {
   claim if succeeds { print_report returned _ }
   claim if succeeds and options.out is some(out) { save_header(out, _) returned _ }
 
-  messages = read_messages(options.input)
-  traffic = if options.others is some(file) { Traffic(read_traffic(file), messages) } else { none }
+  listed = read_messages(options.input)
+  traffic = if options.others is some(file) { Traffic(read_traffic(file), listed) } else { none }
   if options.out is some(out) {
     refuse_overwriting(options.input, out, "the message list")
     if options.others is some(file) {
@@ -127,8 +132,10 @@ fn run(options: Options) {
     }
   }
 
-  size = options.slots else default_size(messages.size)
+  size = options.slots else default_size(listed.size)
   seeds = Seeds { first: options.first_seed, last: u32(options.seeds - 1 + options.first_seed) }
+  limit = options.max_rejection
+  messages = under_limit(listed, limit)
   plan = match planner.plan(messages, size, seeds, others_in(traffic)) {
     :planned(found) => found
     :crowded(hashing, rows) => fail Failure.no_table(report.crowded(messages, hashing, rows, seeds))
@@ -136,10 +143,10 @@ fn run(options: Options) {
   }
 
   if options.out is some(out) {
-    save_header(out, c_header.render(messages, plan.slots, options.prefix))
+    save_header(out, c_header.render(messages, plan.slots, options.prefix, limit))
   }
 
-  print_report(report.planned(messages, plan, seeds, traffic))
+  print_report(report.planned(messages, plan, seeds, traffic, limit))
 }
 
 fn complain(exit_code: u8, message: Str) -> u8 {

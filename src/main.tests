@@ -399,3 +399,115 @@ test "neither input is overwritten" with scenarios {
     expect read_file("bus.csv") == whole_bus and read_file("list.csv") == six_messages
   })
 }
+
+test "a rejection limit lowers the higher limits, and needs no traffic" with scenarios {
+  stdout = """
+    Table:            6 messages in 8 slots
+    Seed:             23 (tried seeds 23 to 26)
+    Weighted cost:    388.3 (1.053 probes per arrival)
+    Rejection limit:  2 probes
+    Worst rejection:  2 probes, as for 0x001
+
+    name         id  slot  probes  limit  frequency  cost
+    Brake     0x0A0     4       1      1        200   200
+    Steering  0x0C2     2       1      2        100   100
+    Wheels    0x1A0     5       1      2         47    47
+    Gear      0x2C0     7       2      2         19    38
+    Door      0x470     0       1      2        2.3   2.3
+    Odometer  0x520     3       2      2        0.5     1
+
+    """
+  with_bus(() => {
+    expect run_command("{four_seeds} --max-rejection 2") == CommandResult { stdout }
+    expect run_command("list.csv --max-rejection 1").stdout
+      .contains("\nRejection limit:  1 probe\nWorst rejection:  1 probe, ")
+  })
+}
+
+test "a rejection limit that lowers nothing is still reported" with scenarios {
+  stdout = """
+    Table:            6 messages in 8 slots
+    Seed:             26 (tried seeds 23 to 26)
+    Weighted cost:    370.3 (1.004 probes per arrival)
+    Other traffic:    0 identifiers, 0 skipped
+    Rejection cost:   0
+    Total cost:       370.3
+    Rejection limit:  9 probes
+    Worst rejection:  4 probes, as for 0x000
+
+    name         id  slot  probes  limit  frequency  cost
+    Brake     0x0A0     7       1      1        200   200
+    Steering  0x0C2     6       1      2        100   100
+    Wheels    0x1A0     3       1      3         47    47
+    Gear      0x2C0     5       1      4         19    19
+    Door      0x470     1       1      5        2.3   2.3
+    Odometer  0x520     4       4      5        0.5     2
+
+    """
+  with_bus(() => {
+    write_file("bus.csv", "id,frequency\n")
+    expect run_command("{four_seeds} --others bus.csv --max-rejection 9")
+      == CommandResult { stdout }
+  })
+}
+
+test "a failure shows the limits in force, and suggests a higher one" with scenarios {
+  stderr = """
+    No table of 8 slots meets every probe limit (tried seeds 23 to 26).
+    With seed 26, these 2 messages compete for 1 slot:
+
+    name         id  limit  slots within the limit
+    Wheels    0x1A0      1  3
+    Odometer  0x520      1  3
+
+    Try more --seeds, more --slots, a higher --max-rejection, or higher limits for these messages.
+
+    """
+  with_bus(() => {
+    expect run_command("{four_seeds} --max-rejection 1") == CommandResult { exit_code: 1, stderr }
+  })
+}
+
+test "a higher rejection limit isn't suggested where it can't help" with scenarios {
+  with_tool(() => {
+    // Only Horn's limit is lowered, and it isn't in the group.
+    write_file("in.csv", "name,id,frequency,max_probes\nA,1,1,1\nB,2,1,1\nC,3,1,1\nHorn,4,0,9\n")
+    for command in ["in.csv --slots 4 --seeds 1 --first-seed 1", "in.csv --slots 2"] {
+      plain = run_command(command)
+      expect plain.exit_code == 1 and run_command("{command} --max-rejection 1") == plain
+    }
+  })
+}
+
+test "a rejection limit is a whole number from 1" with scenarios {
+  with_tool(() => {
+    for limit in ["0", "-1", "1.5", "none", "99999999999999999999"] {
+      outcome = run_command("in.csv --max-rejection {limit}")
+      expect outcome.exit_code == 2 and outcome.stderr.starts_with("slotplan: --max-rejection")
+    }
+  })
+}
+
+// Expects the header's options to give it again from the list alone, and returns them.
+fn expect_repeatable(command: Str) -> Text {
+  expect run_command("{command} -o a.h").exit_code == 0
+  header = read_file("a.h") else panic("it was written")
+  options = header.lines()[1].trim_prefix("   To repeat it: ").trim_suffix(" */")
+  expect run_command("list.csv -o b.h {options}").exit_code == 0
+  expect read_file("b.h") == header
+  options
+}
+
+test "the header's options end with the limit, and repeat it without the traffic" with scenarios {
+  with_bus(() => {
+    for (options, seed, ending) in [
+      ("--others bus.csv", 25, ""),
+      ("--max-rejection 2", 23, " --max-rejection 2"),
+      ("--others bus.csv --max-rejection 2", 24, " --max-rejection 2"),
+      ("--max-rejection 5000", 26, " --max-rejection 5000"),
+    ] {
+      expect expect_repeatable("{four_seeds} {options}")
+        == "--slots 8 --first-seed {seed} --seeds 1 --prefix msg{ending}"
+    }
+  })
+}

@@ -11,7 +11,13 @@ pub type Rate = Decimal(3)
 pub const max_weight = 1_000_000_000_000
 pub type Weight = Int where 0 <= it <= max_weight
 
-pub data Message { name: Text, id: u32, weight: Weight, limit: Probes }
+pub data Message {
+  name: Text,
+  id: u32,
+  weight: Weight,
+  limit: Probes,
+  is_lowered: Bool = false,  // Whether the limit is `--max-rejection`, in place of a higher one.
+}
 
 // An identifier that's sent on the bus, whichever unit it's for.
 pub data Frame { id: u32, weight: Weight }

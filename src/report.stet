@@ -3,19 +3,31 @@ import unicode
 import ./evidence { count_contested, is_crowd }
 import ./messages { Message, Rate, id_text, is_plannable, max_weight, traffic_weight }
 import ./planner { Plan, Seeds, keeps_promises }
-import ./probing { Hashing, SlotCount }
+import ./probing { Hashing, Probes, SlotCount }
 import ./slot_table { Entry, SlotTable }
 import ./traffic { Traffic, others_in }
 
-pub fn planned(messages: [Message], plan: Plan, seeds: Seeds, traffic: Traffic?) -> Text {
+pub fn planned(
+  messages: [Message],
+  plan: Plan,
+  seeds: Seeds,
+  traffic: Traffic?,
+  limit: Probes?,
+) -> Text {
   proved require is_plannable(messages) and keeps_promises(plan, messages)
   proved require traffic_weight(others_in(traffic)) <= max_weight
   claim never panics
 
-  "{summary(messages, plan, seeds, traffic)}\n{message_costs(messages, plan)}"
+  "{summary(messages, plan, seeds, traffic, limit)}\n{message_costs(messages, plan)}"
 }
 
-fn summary(messages: [Message], plan: Plan, seeds: Seeds, traffic: Traffic?) -> Text {
+fn summary(
+  messages: [Message],
+  plan: Plan,
+  seeds: Seeds,
+  traffic: Traffic?,
+  limit: Probes?,
+) -> Text {
   proved require is_plannable(messages) and keeps_promises(plan, messages)
   proved require traffic_weight(others_in(traffic)) <= max_weight
 
@@ -37,6 +49,7 @@ fn summary(messages: [Message], plan: Plan, seeds: Seeds, traffic: Traffic?) -> 
       """)
   }
 
+  if limit is some(most) { text.add("Rejection limit:  {probes_text(most)}\n") }
   worst = plan.slots.worst_rejection()
   text + "Worst rejection:  {probes_text(worst.probes)}, as for {id_text(worst.id)}\n"
 }
@@ -105,12 +118,14 @@ pub fn crowded(messages: [Message], hashing: Hashing, rows: [Size], seeds: Seeds
   claim never panics
 
   contested = slots_text(count_contested(messages, hashing, rows))
+  is_lowered = rows.any(row => messages[row].is_lowered)
+  higher_limit = if is_lowered { "a higher --max-rejection, " } else { "" }
   """
     No table of {slots_text(hashing.size)} meets every probe limit (tried {seeds_text(seeds)}).
     With seed {hashing.seed}, these {rows.size.with_commas()} messages compete for {contested}:
 
     {unicode.format_table(crowd_lines(messages, hashing, rows), [:left, :right, :right])}
-    Try more --seeds, more --slots, or higher limits for these messages.
+    Try more --seeds, more --slots, {higher_limit}or higher limits for these messages.
     """
 }
 
