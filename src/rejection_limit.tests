@@ -1,6 +1,7 @@
-import ./model { draw_messages, lowest_cost }
-import ./planner { Seeds, finding_cost, plan }
+import ./model { draw_messages, draw_traffic, lowest_cost, rejection_by_hand }
+import ./planner { finding_cost, plan }
 import ./probing { Hashing }
+import ./traffic { Traffic }
 
 test "under a limit, the table is the cheapest that keeps to it" (draw: u64, seed: u32) {
   listed = draw_messages(draw, 6, [1, 2, 3, 5])
@@ -14,4 +15,39 @@ test "under a limit, the table is the cheapest that keeps to it" (draw: u64, see
       expect lowest is none
     }
   }
+}
+
+fn limits_tried(highest: Probes) -> List<Probes?> {
+  var listed = draw_messages(1, 3, [1])
+  listed[1].limit = highest
+  try_limits(listed, 4, Seeds { first: 0, last: 0 }, []).map(trial => trial.limit)
+}
+
+test "the limits that are tried stop below the list's highest, and at 16" {
+  expect limits_tried(1) == [none]
+  expect limits_tried(3) == [1, 2, none]
+  expect limits_tried(16).last_items(2) == [15, none]
+  expect limits_tried(each(17, 18, Int.max_value())).last_items(2) == [16, none]
+}
+
+test "the best limit is the earliest with the lowest total of any seed" (draw: u64) {
+  listed = draw_messages(draw, 7, [1, 1, 2, 3, 5])
+  bus = draw_traffic(draw, 10)
+  trials = try_limits(listed, 8, Seeds { first: 0, last: 3 }, Traffic(bus, listed).others)
+
+  var totals = List<(Int, Size)>()
+  for at, trial in trials {
+    most = trial.limit else Int.max_value()
+    by_hand = listed.map(message => Message { ..message, limit: min(message.limit, most) })
+    own_totals = List.filled_by(4, seed => u32(seed)).filter_map(seed => {
+      :planned(own) = plan(by_hand, 8, Seeds { first: seed, last: seed }) else return none
+      finding_cost(listed, own.probes).units
+        + rejection_by_hand(listed, own.slots.hashing, own.probes, bus)
+    })
+
+    expect trial.winner?.costs.total.units == own_totals.min()
+    if own_totals.min() is some(total) { totals.push((total, at)) }
+  }
+
+  expect best_limit(trials) == if totals.min() is some((_, at)) { trials[at].limit } else { none }
 }
