@@ -4,10 +4,12 @@ import csv
 import io
 import system
 import ./c_header
-import ./messages { BadLine, Frame, Message, parse, parse_traffic }
+import ./messages {
+  BadLine, Frame, Message, is_plannable, max_weight, parse, parse_traffic, traffic_weight,
+}
 import ./planner { Seeds }
-import ./probing { Probes, default_size, is_table_size }
-import ./rejection_limit { under_limit }
+import ./probing { Probes, SlotCount, default_size, is_table_size }
+import ./rejection_limit { MaxRejection, Trial, best_limit, try_limits, under_limit }
 import ./report
 import ./traffic { Traffic, others_in }
 
@@ -20,10 +22,14 @@ data Options {
   seeds: SeedCount = 1000,  // how many seeds to try
   first_seed: u32 = 0,  // the seed to start from
   others: cli.File?,  // a CSV file of the bus's traffic, with the columns id and frequency
-  max_rejection: Probes?,  // the most slots that any lookup may read (default: no limit)
-} where seeds + first_seed <= 1 << 32, "--first-seed and --seeds go past the last seed, 4294967295"
+  max_rejection: MaxRejection?,  // the most slots that any lookup may read, or auto to choose
+}
+  where seeds + first_seed <= 1 << 32, "--first-seed and --seeds go past the last seed, 4294967295",
+    max_rejection != :auto or others is not none, "--max-rejection auto needs --others"
 
-Options is cli.Cli { input as "MESSAGES", out as "-o --out" }
+Options is cli.Cli {
+  input as "MESSAGES", out as "-o --out", max_rejection as "--max-rejection N"
+}
 
 type TableSize = Int where is_table_size(it), "must be a power of two or a prime, up to 1048576"
 type SeedCount = Int where 1 <= it <= 1 << 32
@@ -74,36 +80,105 @@ fn print_report(text: Str) {
   }
 }
 
+// What's left to plan once the files have been read and the limit is settled.
+data Request {
+  messages: List<Message>,  // With the limits that are in force.
+  size: SlotCount,
+  seeds: Seeds,
+  traffic: Traffic?,
+  limit: Probes?,
+  trials: List<Trial>,  // The limits that `auto` chose among.
+}
+
 fn run(options: Options) {
-  // It plans once, for the list that was read and the size and seeds that were asked for.
+  // It answers once, for the files that were read and the size, seeds and limit that were asked
+  // for.
+  claim answer.calls.size <= 1
+  claim before answer(request, given) {
+    given == options and any read_messages(source) returned listed {
+      source == options.input
+        and is_asked_for(request, options, listed)
+        and if options.others is some(file) {
+          any read_traffic(export) returned bus {
+            export == file and request.traffic == Traffic(bus, listed)
+          }
+        } else {
+          request.traffic is none
+        }
+    }
+  }
+
+  claim (fails :no_table(_)) == (answer failed :no_table(_))
+  claim if succeeds { answer returned _ }
+
+  listed = read_messages(options.input)
+  traffic = if options.others is some(file) { Traffic(read_traffic(file), listed) } else { none }
+  if options.out is some(out) {
+    refuse_overwriting(options.input, out, "the message list")
+    if options.others is some(file) {
+      refuse_overwriting(file, out, "the bus's traffic, {file.text()}")
+    }
+  }
+
+  size = options.slots else default_size(listed.size)
+  seeds = Seeds { first: options.first_seed, last: u32(options.seeds - 1 + options.first_seed) }
+
+  // The limit that `auto` chooses is planned again, just as if it had been given.
+  var trials = List<Trial>()
+  if options.max_rejection is some(:auto) {
+    trials = try_limits(listed, size, seeds, others_in(traffic))
+  }
+
+  limit = match options.max_rejection {
+    none => none
+    some(:at_most(most)) => most
+    some(:auto) => best_limit(trials)
+  }
+
+  messages = under_limit(listed, limit)
+  answer(Request { messages, size, seeds, traffic, limit, trials }, options)
+}
+
+spec fn is_asked_for(request: Request, options: Options, listed: [Message]) -> Bool {
+  request.messages == under_limit(listed, request.limit)
+    and request.size == (options.slots else default_size(listed.size))
+    and is_table_size(request.size)
+    and request.seeds.first == options.first_seed
+    and request.seeds.last - request.seeds.first + 1 == options.seeds
+    and match options.max_rejection {
+      none => request.limit is none and request.trials.is_empty()
+      some(:at_most(most)) => request.limit == most and request.trials.is_empty()
+      some(:auto) => request.limit == best_limit(request.trials)
+    }
+}
+
+fn answer(request: Request, options: Options) {
+  proved require is_plannable(request.messages)
+  proved require traffic_weight(others_in(request.traffic)) <= max_weight
+
+  // It plans once, for that request.
   claim planner.plan.calls.size <= 1
-  claim before planner.plan(list, size, seeds, _) {
-    (any read_messages(source) returned listed {
-      source == options.input and list == under_limit(listed, options.max_rejection)
-    })
-      and size == (options.slots else default_size(list.size))
-      and is_table_size(size)
-      and seeds.first == options.first_seed
-      and seeds.last - seeds.first + 1 == options.seeds
+  claim before planner.plan(list, size, seeds, others) {
+    list == request.messages
+      and size == request.size
+      and seeds == request.seeds
+      and others == others_in(request.traffic)
   }
 
   // The header and the reports are all made from that answer, unchanged.
   claim before c_header.render(list, built, _, limit) {
-    limit == options.max_rejection and any planner.plan(planned_list, _, _, _) returned outcome {
+    limit == request.limit and any planner.plan(planned_list, _, _, _) returned outcome {
       planned_list == list and outcome is :planned(found) and found.slots == built
     }
   }
 
   claim before save_header(_, header) { c_header.render returned header }
   claim before print_report(text) { report.planned returned text }
-  claim before report.planned(list, found, seeds, traffic, limit) {
-    planner.plan(list, _, seeds, others_in(traffic)) returned :planned(found)
-      and limit == options.max_rejection
-      and if options.others is some(file) {
-        any read_traffic(source) returned bus { source == file and traffic == Traffic(bus, list) }
-      } else {
-        traffic is none
-      }
+  claim before report.planned(list, found, seeds, traffic, limit, trials) {
+    planner.plan(list, _, seeds, _) returned :planned(found)
+      and traffic == request.traffic
+      and limit == request.limit
+      and trials == request.trials
   }
 
   claim before report.crowded(list, hashing, rows, seeds) {
@@ -123,19 +198,7 @@ fn run(options: Options) {
   claim if succeeds { print_report returned _ }
   claim if succeeds and options.out is some(out) { save_header(out, _) returned _ }
 
-  listed = read_messages(options.input)
-  traffic = if options.others is some(file) { Traffic(read_traffic(file), listed) } else { none }
-  if options.out is some(out) {
-    refuse_overwriting(options.input, out, "the message list")
-    if options.others is some(file) {
-      refuse_overwriting(file, out, "the bus's traffic, {file.text()}")
-    }
-  }
-
-  size = options.slots else default_size(listed.size)
-  seeds = Seeds { first: options.first_seed, last: u32(options.seeds - 1 + options.first_seed) }
-  limit = options.max_rejection
-  messages = under_limit(listed, limit)
+  Request { messages, size, seeds, traffic, limit, trials } = request
   plan = match planner.plan(messages, size, seeds, others_in(traffic)) {
     :planned(found) => found
     :crowded(hashing, rows) => fail Failure.no_table(report.crowded(messages, hashing, rows, seeds))
@@ -146,7 +209,7 @@ fn run(options: Options) {
     save_header(out, c_header.render(messages, plan.slots, options.prefix, limit))
   }
 
-  print_report(report.planned(messages, plan, seeds, traffic, limit))
+  print_report(report.planned(messages, plan, seeds, traffic, limit, trials))
 }
 
 fn complain(exit_code: u8, message: Str) -> u8 {

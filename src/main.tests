@@ -479,12 +479,19 @@ test "a higher rejection limit isn't suggested where it can't help" with scenari
   })
 }
 
-test "a rejection limit is a whole number from 1" with scenarios {
+test "a rejection limit is a whole number from 1, or auto" with scenarios {
   with_tool(() => {
     for limit in ["0", "-1", "1.5", "none", "99999999999999999999"] {
-      outcome = run_command("in.csv --max-rejection {limit}")
-      expect outcome.exit_code == 2 and outcome.stderr.starts_with("slotplan: --max-rejection")
+      expect_refusal(
+        "in.csv --max-rejection {limit}",
+        "--max-rejection must be a whole number from 1, or auto (see --help)",
+      )
     }
+
+    expect_refusal(
+      "in.csv --max-rejection auto",
+      "--max-rejection auto needs --others (see --help)",
+    )
   })
 }
 
@@ -504,10 +511,81 @@ test "the header's options end with the limit, and repeat it without the traffic
       ("--others bus.csv", 25, ""),
       ("--max-rejection 2", 23, " --max-rejection 2"),
       ("--others bus.csv --max-rejection 2", 24, " --max-rejection 2"),
+      ("--others bus.csv --max-rejection auto", 24, " --max-rejection 2"),
       ("--max-rejection 5000", 26, " --max-rejection 5000"),
     ] {
       expect expect_repeatable("{four_seeds} {options}")
         == "--slots 8 --first-seed {seed} --seeds 1 --prefix msg{ending}"
+    }
+  })
+}
+
+const auto = "--others bus.csv --max-rejection auto"
+
+test "auto lists each limit, and chooses the one with the lowest total" with scenarios {
+  stdout = """
+    Table:            6 messages in 8 slots
+    Seed:             24 (tried seeds 23 to 26)
+    Weighted cost:    435.3 (1.180 probes per arrival)
+    Other traffic:    5 identifiers, 2 skipped
+    Rejection cost:   370.5 (1.424 probes per arrival)
+    Total cost:       805.8
+    Rejection limit:  2 probes
+    Worst rejection:  2 probes, as for 0x000
+
+    max_rejection  seed  weighted  rejection   total
+    1                 -         -          -       -
+    2                24     435.3      370.5   805.8
+    3                23     388.3     520.25  908.55
+    4                25     406.8     580.75  987.55
+    none             25     406.8     580.75  987.55
+
+    name         id  slot  probes  limit  frequency  cost
+    Brake     0x0A0     3       1      1        200   200
+    Steering  0x0C2     6       1      2        100   100
+    Wheels    0x1A0     1       2      2         47    94
+    Gear      0x2C0     2       2      2         19    38
+    Door      0x470     7       1      2        2.3   2.3
+    Odometer  0x520     0       2      2        0.5     1
+
+    """
+  with_bus(() => {
+    expect run_command("{four_seeds} {auto}") == CommandResult { stdout }
+  })
+}
+
+// Expects auto to give the header and the report that these options do, with its list of limits.
+fn expect_auto_gives(command: Str, limit_option: Str) {
+  [summary, _, costs] = run_command("{command} {auto} -o a.h").stdout.split_text("\n\n").list()
+    else panic("the report has three parts")
+  expect run_command("{command} --others bus.csv -o b.h {limit_option}")
+    == CommandResult { stdout: "{summary}\n\n{costs}" }
+  expect read_file("a.h") == read_file("b.h")
+}
+
+test "auto gives what its limit would, and a tie goes to the lowest limit" with scenarios {
+  with_bus(() => {
+    expect_auto_gives(four_seeds, "--max-rejection 2")
+
+    // Among this many seeds, some find every message at once, so every limit has the same total.
+    expect_auto_gives("list.csv --slots 8 --seeds 200", "--max-rejection 1")
+  })
+}
+
+test "auto may choose no limit" with scenarios {
+  with_bus(() => {
+    write_file("list.csv", three_messages)
+    expect_auto_gives("list.csv --slots 3 --seeds 4", "")
+  })
+}
+
+test "if no limit has a table, auto fails as it would with none" with scenarios {
+  with_bus(() => {
+    write_file("list.csv", three_messages)
+    for command in ["list.csv --slots 3 --seeds 3", "list.csv --slots 2"] {
+      plain = run_command(command)
+      expect plain.exit_code == 1 and run_command("{command} {auto} -o t.h") == plain
+      expect read_file("t.h") is none
     }
   })
 }

@@ -4,6 +4,25 @@ import ./messages { Frame, Message, Rate, is_plannable, max_weight, traffic_weig
 import ./planner { Costs, Seeds }
 import ./probing { Probes, SlotCount }
 
+pub type MaxRejection = at_most(Probes) | auto
+
+pub MaxRejection is Shown {
+  fn text(self) -> Text {
+    match self {
+      :at_most(most) => "{most}"
+      :auto => "auto"
+    }
+  }
+}
+
+pub MaxRejection is FromText {
+  misfit = "must be a whole number from 1, or auto"
+
+  fn read(text: Str) -> MaxRejection? {
+    if text == "auto" { :auto } else { :at_most(try Probes.of(try text.to_int())) }
+  }
+}
+
 // The messages with the limits that are in force.
 pub fn under_limit(take messages: List<Message>, limit: Probes?) -> List<Message> {
   claim result.size == (old messages).size

@@ -4,6 +4,7 @@ import ./evidence { count_contested, is_crowd }
 import ./messages { Message, Rate, id_text, is_plannable, max_weight, traffic_weight }
 import ./planner { Plan, Seeds, keeps_promises }
 import ./probing { Hashing, Probes, SlotCount }
+import ./rejection_limit { Trial, Winner }
 import ./slot_table { Entry, SlotTable }
 import ./traffic { Traffic, others_in }
 
@@ -13,12 +14,14 @@ pub fn planned(
   seeds: Seeds,
   traffic: Traffic?,
   limit: Probes?,
+  trials: [Trial],
 ) -> Text {
   proved require is_plannable(messages) and keeps_promises(plan, messages)
   proved require traffic_weight(others_in(traffic)) <= max_weight
   claim never panics
 
-  "{summary(messages, plan, seeds, traffic, limit)}\n{message_costs(messages, plan)}"
+  trade = if trials.is_empty() { "" } else { "{trial_costs(trials)}\n" }
+  "{summary(messages, plan, seeds, traffic, limit)}\n{trade}{message_costs(messages, plan)}"
 }
 
 fn summary(
@@ -59,6 +62,18 @@ fn cost_text(cost: Rate, weight: Int) -> Text {
   if weight == 0 { return rate_text(cost) }
   mean = Rate.from_ratio(cost.units, weight, :half_up) else panic("the mean is within the depth")
   "{rate_text(cost)} ({mean} probes per arrival)"
+}
+
+fn trial_costs(trials: [Trial]) -> Text {
+  var lines: List<List<Text>> = [["max_rejection", "seed", "weighted", "rejection", "total"]]
+  for trial in trials { lines.push(trial_line(trial)) }
+  unicode.format_table(lines, [:left, :right, :right, :right, :right])
+}
+
+fn trial_line(trial: Trial) -> List<Text> {
+  limit = if trial.limit is some(most) { "{most}" } else { "none" }
+  Winner { seed, costs } = trial.winner else return [limit, "-", "-", "-", "-"]
+  [limit, "{seed}", rate_text(costs.weighted), rate_text(costs.rejection), rate_text(costs.total)]
 }
 
 fn message_costs(messages: [Message], plan: Plan) -> Text {
