@@ -7,7 +7,7 @@ import ./evidence {
 import ./messages { Frame, Message, Rate, is_plannable, max_weight, total_weight, traffic_weight }
 import ./probing { Hashing, Probes, SlotCount, max_slots }
 import ./slot_table { Lookup, SlotTable }
-import ./solver { insertion_order, solve }
+import ./solver { insertion_order, is_order, solve }
 import ./traffic { rejection_cost, weighted_probes }
 
 pub data Seeds { first: u32, last: u32 } where first <= last
@@ -31,11 +31,21 @@ pub fn plan(messages: [Message], size: SlotCount, seeds: Seeds, others: [Frame] 
   }
 
   // The table is its seed's own, and no seed that was asked for has one with a lower total.
-  claim if result is :planned(found) { own_plan(messages, found.slots.hashing) == found }
   claim if result is :planned(found) {
+    result == own_outcome(messages, insertion_order(messages), found.slots.hashing)
+  }
+
+  claim if result is :planned(found) {
+    order = insertion_order(messages)
     every seed: u32 {
-      if seeds.has(seed) and own_plan(messages, Hashing { size, seed }) is some(rival) {
-        found.total(messages, others) <= rival.total(messages, others)
+      if seeds.has(seed) {
+        totals_at_least(
+          messages,
+          others,
+          order,
+          Hashing { size, seed },
+          found.total(messages, others),
+        )
       }
     }
   }
@@ -66,7 +76,20 @@ pub fn plan(messages: [Message], size: SlotCount, seeds: Seeds, others: [Frame] 
 
   if messages.size > size { return :overfull }
   order = insertion_order(messages)
-  hashing = Hashing { size, seed: best_seed(messages, others, order, size, seeds) }
+  seed = best_seed(messages, others, order, size, seeds)
+  own_outcome(messages, order, Hashing { size, seed })
+}
+
+// What one seed gets from the message list alone.
+fn own_outcome(messages: [Message], order: [Size], hashing: Hashing) -> Outcome {
+  proved require can_solve(messages, order, hashing.size)
+  claim match result {
+    :planned(found) => found.slots.hashing == hashing and keeps_promises(found, messages)
+    :crowded(shown, rows) =>
+      shown == hashing and is_crowd(messages, hashing, rows) and is_impossible(messages, hashing)
+    :overfull => false
+  }
+
   match solve(messages, order, hashing) {
     :placed(probes) => :planned(Plan { slots: SlotTable(messages, hashing, probes), probes })
     :crowded(crowd) => {
@@ -76,13 +99,18 @@ pub fn plan(messages: [Message], size: SlotCount, seeds: Seeds, others: [Frame] 
   }
 }
 
-// The table that a seed gets from the message list alone, if it has one.
-pub spec fn own_plan(messages: [Message], hashing: Hashing) -> Plan? {
-  require is_plannable(messages)
-
-  if messages.size > hashing.size { return none }
-  :placed(probes) = solve(messages, insertion_order(messages), hashing) else return none
-  Plan { slots: SlotTable(messages, hashing, probes), probes }
+// Whether this hashing's own table, if it has one, has no lower total than this.
+pub spec fn totals_at_least(
+  messages: [Message],
+  others: [Frame],
+  order: [Size],
+  hashing: Hashing,
+  total: Int,
+) -> Bool {
+  if can_solve(messages, order, hashing.size)
+      and own_outcome(messages, order, hashing) returns :planned(rival) {
+    total <= rival.total(messages, others)
+  }
 }
 
 // What the table's lookup takes to find the messages and to reject the other frames.
@@ -112,6 +140,7 @@ pub fn finding_cost(messages: [Message], probes: [Probes]) -> Rate {
   proved require total_weight(messages) <= max_weight
     and every probe in probes { probe <= max_slots }
   claim result.units == weighted_cost(messages, probes)
+  claim 0 <= result.units <= total_weight(messages) * max_slots
   claim never panics
 
   var cost = 0
@@ -146,39 +175,56 @@ data Score { unplaced: Size = 0, total: Rate = 0, weighted: Rate = 0, depth: Int
 
 Score is Ordered
 
-// Whether the score says truly if its seed has a table, and at what total.
-spec fn Score.is_earned(self, messages: [Message], others: [Frame], size: SlotCount) -> Bool {
-  require is_plannable(messages)
+// Whether a score that promises a table has one behind it, at those costs.
+spec fn Score.is_earned(
+  self,
+  messages: [Message],
+  others: [Frame],
+  order: [Size],
+  size: SlotCount,
+) -> Bool {
+  require can_solve(messages, order, size)
 
-  found = own_plan(messages, Hashing { size, seed: @seed }) else return @unplaced > 0
-  @unplaced == 0 and @total.units == found.total(messages, others)
+  if @unplaced > 0 { return true }
+  hashing = Hashing { size, seed: @seed }
+  (any probes: List<Probes> {
+    is_valid(messages, hashing, probes) and weighted_cost(messages, probes) <= @total.units
+  })
+    and if own_outcome(messages, order, hashing) returns :planned(found) {
+      found.total(messages, others) == @total.units
+    }
 }
 
-// Whether this hashing's own table, if it has one, does no better than the score.
-spec fn Score.is_unbeaten(self, messages: [Message], others: [Frame], hashing: Hashing) -> Bool {
-  require is_plannable(messages)
-
-  rival = own_plan(messages, hashing) else return true
-  @unplaced == 0 and @total.units <= rival.total(messages, others)
+// Whether this hashing would do no better than the score.
+spec fn Score.is_unbeaten(
+  self,
+  messages: [Message],
+  others: [Frame],
+  order: [Size],
+  hashing: Hashing,
+) -> Bool {
+  if @unplaced > 0 { return is_impossible(messages, hashing) }
+  totals_at_least(messages, others, order, hashing, @total.units)
+    and if others.is_empty() { costs_at_least(messages, hashing, @total.units) }
 }
 
-spec fn can_solve(messages: [Message], others: [Frame], order: [Size], size: SlotCount) -> Bool {
-  is_plannable(messages)
-    and traffic_weight(others) <= max_weight
-    and messages.size <= size
-    and order == insertion_order(messages)
+spec fn can_solve(messages: [Message], order: [Size], size: SlotCount) -> Bool {
+  is_plannable(messages) and is_order(order, messages.size) and messages.size <= size
 }
 
 fn score(messages: [Message], others: [Frame], order: [Size], hashing: Hashing) -> Score {
-  proved require can_solve(messages, others, order, hashing.size)
+  proved require can_solve(messages, order, hashing.size) and traffic_weight(others) <= max_weight
   claim result.seed == hashing.seed
-  claim result.is_earned(messages, others, hashing.size)
-  claim result.is_unbeaten(messages, others, hashing)
+  claim result.is_earned(messages, others, order, hashing.size)
+  claim result.is_unbeaten(messages, others, order, hashing)
   claim never panics
   claim terminates
 
   match solve(messages, order, hashing) {
-    :crowded(crowd) => Score { unplaced: messages.size - crowd.placed_before, seed: hashing.seed }
+    :crowded(crowd) => {
+      proof crowd_rules_out_placement(messages, hashing, crowd.rows)
+      Score { unplaced: messages.size - crowd.placed_before, seed: hashing.seed }
+    }
     :placed(probes) => {
       weighted = finding_cost(messages, probes)
 
@@ -193,13 +239,30 @@ fn score(messages: [Message], others: [Frame], order: [Size], hashing: Hashing) 
   }
 }
 
-// Whether this hashing's own table is as good as the rival's, if the rival has one.
-spec fn is_as_good(messages: [Message], others: [Frame], hashing: Hashing, rival: Hashing) -> Bool {
-  require is_plannable(messages)
+// Whether this hashing has a table if a rival does, and its own table has no higher total. With no
+// other traffic, it also matches each placement that the rival allows.
+spec fn is_as_good(
+  messages: [Message],
+  others: [Frame],
+  order: [Size],
+  hashing: Hashing,
+  rival: Hashing,
+) -> Bool {
+  require can_solve(messages, order, hashing.size)
 
-  theirs = own_plan(messages, rival) else return true
-  ours = own_plan(messages, hashing) else return false
-  ours.total(messages, others) <= theirs.total(messages, others)
+  (every theirs: List<Probes> {
+    if is_valid(messages, rival, theirs) {
+      any ours: List<Probes> {
+        is_valid(messages, hashing, ours)
+          and if others.is_empty() {
+            weighted_cost(messages, ours) <= weighted_cost(messages, theirs)
+          }
+      }
+    }
+  })
+    and if own_outcome(messages, order, hashing) returns :planned(found) {
+      totals_at_least(messages, others, order, rival, found.total(messages, others))
+    }
 }
 
 // Enough that a few slow seeds don't leave the other cores idle.
@@ -212,11 +275,11 @@ fn best_seed(
   size: SlotCount,
   seeds: Seeds,
 ) -> u32 {
-  proved require can_solve(messages, others, order, size)
+  proved require can_solve(messages, order, size) and traffic_weight(others) <= max_weight
   claim seeds.has(result)
   claim every seed: u32 {
     if seeds.has(seed) {
-      is_as_good(messages, others, Hashing { size, seed: result }, Hashing { size, seed })
+      is_as_good(messages, others, order, Hashing { size, seed: result }, Hashing { size, seed })
     }
   }
 
@@ -231,10 +294,12 @@ fn best_seed(
 
   winner = winners.min() else panic("there's at least one seed")
   prove every seed: u32 {
-    if seeds.has(seed) { winner.is_unbeaten(messages, others, Hashing { size, seed }) }
+    if seeds.has(seed) {
+      winner.is_unbeaten(messages, others, order, Hashing { size, seed })
+    }
   } by {
     local = winners[(seed - seeds.first) % batches]
-    prove winner <= local and local.is_unbeaten(messages, others, Hashing { size, seed })
+    prove winner <= local and local.is_unbeaten(messages, others, order, Hashing { size, seed })
   }
 
   winner.seed
@@ -248,11 +313,11 @@ fn best_of_batch(
   size: SlotCount,
   seeds: Seeds,
 ) -> Score {
-  proved require can_solve(messages, others, order, size)
-  claim seeds.has(result.seed) and result.is_earned(messages, others, size)
+  proved require can_solve(messages, order, size) and traffic_weight(others) <= max_weight
+  claim seeds.has(result.seed) and result.is_earned(messages, others, order, size)
   claim every seed: u32 {
     if seeds.has(seed) and (seed - seeds.first) % batches == 0 {
-      result.is_unbeaten(messages, others, Hashing { size, seed })
+      result.is_unbeaten(messages, others, order, Hashing { size, seed })
     }
   }
 
@@ -261,12 +326,12 @@ fn best_of_batch(
 
   var best = score(messages, others, order, Hashing { size, seed: seeds.first })
   for turn in 1..(Int(seeds.last) - seeds.first) / batches + 1 {
-    invariant seeds.has(best.seed) and best.is_earned(messages, others, size)
+    invariant seeds.has(best.seed) and best.is_earned(messages, others, order, size)
     invariant every seed: u32 {
       if seeds.has(seed)
           and seed < seeds.first + turn * batches
           and (seed - seeds.first) % batches == 0 {
-        best.is_unbeaten(messages, others, Hashing { size, seed })
+        best.is_unbeaten(messages, others, order, Hashing { size, seed })
       }
     }
 

@@ -3,7 +3,7 @@ import unicode
 import ./evidence { count_contested, is_crowd }
 import ./messages { Message, Rate, id_text, is_plannable, max_weight, traffic_weight }
 import ./planner { Plan, Seeds, keeps_promises }
-import ./probing { Hashing, Probes, SlotCount }
+import ./probing { Hashing, Probes, SlotCount, max_slots }
 import ./rejection_limit { Trial, Winner }
 import ./slot_table { Entry, SlotTable }
 import ./traffic { Traffic, others_in }
@@ -59,6 +59,8 @@ fn summary(
 
 // A cost, and its mean over arrivals that weigh this much in all.
 fn cost_text(cost: Rate, weight: Int) -> Text {
+  proved require 0 <= cost.units <= weight * max_slots
+
   if weight == 0 { return rate_text(cost) }
   mean = Rate.from_ratio(cost.units, weight, :half_up) else panic("the mean is within the depth")
   "{rate_text(cost)} ({mean} probes per arrival)"
