@@ -50,6 +50,27 @@ spec fn is_in_force(message: Message, listed: Message, limit: Probes?) -> Bool {
   }
 }
 
+// A limit holds for every identifier, and costs no message its own limit or its place.
+pub proof fn limit_holds_for_every_lookup(
+  listed: List<Message>,
+  most: Probes,
+  size: SlotCount,
+  seeds: Seeds,
+  others: [Frame],
+) {
+  require is_plannable(listed), traffic_weight(others) <= max_weight
+  claim if planner.plan(under_limit(listed, most), size, seeds, others) returns :planned(found) {
+    (every id: u32 { found.slots.lookup(id).probes <= most })
+      and (every row, message in listed {
+        found.slots.lookup(message.id).row == row
+          and found.slots.lookup(message.id).probes <= message.limit
+      })
+      and every id: u32 {
+        listed.any(message => message.id == id) or found.slots.lookup(id).row is none
+      }
+  }
+}
+
 const highest_considered = 16
 
 // The limits that `auto` considers, in the order that breaks a tie. The last is no limit.
