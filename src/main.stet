@@ -108,6 +108,19 @@ fn run(options: Options) {
     }
   }
 
+  // With `auto`, the limits were tried on that same list, size, seeds and traffic.
+  claim before answer(request, _) {
+    if options.max_rejection is some(:auto) {
+      any try_limits(listed, size, seeds, others) returned trials {
+        read_messages(options.input) returned listed
+          and size == request.size
+          and seeds == request.seeds
+          and others == others_in(request.traffic)
+          and trials == request.trials
+      }
+    }
+  }
+
   claim (fails :no_table(_)) == (answer failed :no_table(_))
   claim if succeeds { answer returned _ }
 

@@ -12,7 +12,7 @@ import ./traffic { rejection_cost, weighted_probes }
 
 pub data Seeds { first: u32, last: u32 } where first <= last
 
-spec fn Seeds.has(self, seed: u32) -> Bool { @first <= seed <= @last }
+pub spec fn Seeds.has(self, seed: u32) -> Bool { @first <= seed <= @last }
 
 pub data Plan { slots: SlotTable, probes: List<Probes> }
 
@@ -78,6 +78,24 @@ pub fn plan(messages: [Message], size: SlotCount, seeds: Seeds, others: [Frame] 
   order = insertion_order(messages)
   seed = best_seed(messages, others, order, size, seeds)
   own_outcome(messages, order, Hashing { size, seed })
+}
+
+// So asking for any one of the seeds, with no other traffic, gives no lower total. For the seed
+// that was chosen, it gives the same table.
+pub proof fn no_seed_alone_does_better(
+  messages: [Message],
+  size: SlotCount,
+  seeds: Seeds,
+  others: [Frame],
+  seed: u32,
+) {
+  require is_plannable(messages), traffic_weight(others) <= max_weight, seeds.has(seed)
+  claim if plan(messages, size, Seeds { first: seed, last: seed }) returns :planned(alone)
+      and plan(messages, size, seeds, others) returns outcome {
+    outcome is :planned(found)
+      and found.total(messages, others) <= alone.total(messages, others)
+      and if found.slots.hashing.seed == seed { found == alone }
+  }
 }
 
 // What one seed gets from the message list alone.

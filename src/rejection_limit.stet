@@ -1,7 +1,7 @@
 // The limit on every lookup. A lookup gives up as deep as the deepest message, so lowering the
 // messages' limits also limits a rejection.
 import ./messages { Frame, Message, Rate, is_plannable, max_weight, traffic_weight }
-import ./planner { Costs, Seeds }
+import ./planner { Costs, Plan, Seeds, no_seed_alone_does_better }
 import ./probing { Probes, SlotCount }
 
 pub type MaxRejection = at_most(Probes) | auto
@@ -94,6 +94,28 @@ fn considered_limits(listed: [Message]) -> List<Probes?> {
 pub data Trial { limit: Probes?, winner: Winner? }
 pub data Winner { seed: u32, costs: Costs }
 
+// Whether the trial has the seed and the costs that giving its limit would produce.
+spec fn Trial.matches_plan(
+  self,
+  listed: List<Message>,
+  size: SlotCount,
+  seeds: Seeds,
+  others: [Frame],
+) -> Bool {
+  require is_plannable(listed), traffic_weight(others) <= max_weight
+
+  if under_limit(listed, @limit) returns messages
+      and planner.plan(messages, size, seeds, others) returns outcome {
+    if outcome is :planned(found) {
+      @winner is some(winner)
+        and winner.seed == found.slots.hashing.seed
+        and winner.costs == found.costs(messages, others)
+    } else {
+      @winner is none
+    }
+  }
+}
+
 pub fn try_limits(
   listed: [Message],
   size: SlotCount,
@@ -101,6 +123,10 @@ pub fn try_limits(
   others: [Frame],
 ) -> List<Trial> {
   proved require is_plannable(listed) and traffic_weight(others) <= max_weight
+  claim result.map(trial => trial.limit) == considered_limits(listed)
+  claim every trial in result { trial.matches_plan(listed, size, seeds, others) }
+  claim never panics
+  claim terminates
 
   considered_limits(listed).map(limit => try_limit(listed, limit, size, seeds, others))
 }
@@ -113,6 +139,7 @@ fn try_limit(
   others: [Frame],
 ) -> Trial {
   proved require is_plannable(listed) and traffic_weight(others) <= max_weight
+  claim result.limit == limit and result.matches_plan(listed, size, seeds, others)
 
   messages = under_limit(listed, limit)
   :planned(found) = planner.plan(messages, size, seeds, others)
@@ -123,13 +150,66 @@ fn try_limit(
 
 // The earliest limit with the lowest total, or no limit if none has a table.
 pub fn best_limit(trials: [Trial]) -> Probes? {
-  var best: Probes? = none, lowest: Rate? = none
-  for trial in trials {
-    total = trial.winner?.costs.total else continue
-    if lowest is some(earlier) and earlier <= total { continue }
-    best = trial.limit
-    lowest = total
+  claim if trials.all(trial => trial.winner is none) {
+    result is none
+  } else {
+    any at, trial in trials { trial.limit == result and is_best(trials, at) }
   }
 
-  best
+  best = try trials.min_by(trial => (trial.winner is none, trial.winner?.costs.total else 0))
+  if best.winner is none { none } else { best.limit }
+}
+
+spec fn is_best(trials: [Trial], at: Size) -> Bool {
+  best = trials.get(at)?.winner else return false
+  every other, trial in trials {
+    if trial.winner is some(rival) {
+      best.costs.total < rival.costs.total
+        or (best.costs.total == rival.costs.total and at <= other)
+    }
+  }
+}
+
+// If a seed has a table of its own under a limit that's considered, then the limit that `auto`
+// chooses gives a table too, whose total is no higher.
+pub proof fn auto_has_lowest_total(
+  listed: List<Message>,
+  size: SlotCount,
+  seeds: Seeds,
+  others: [Frame],
+  rival_limit: Probes?,
+  rival_seed: u32,
+) {
+  require is_plannable(listed), traffic_weight(others) <= max_weight, seeds.has(rival_seed)
+  require if rival_limit is some(most) {
+    most <= 16 and listed.any(message => most < message.limit)
+  }
+
+  spec theirs = under_limit(listed, rival_limit)
+  spec only_rival = Seeds { first: rival_seed, last: rival_seed }
+  spec trials = try_limits(listed, size, seeds, others)
+  spec ours = under_limit(listed, best_limit(trials))
+
+  // A plan always returns, given enough memory.
+  claim if planner.plan(theirs, size, only_rival) returns :planned(rival)
+      and planner.plan(theirs, size, seeds, others) returns _
+      and planner.plan(ours, size, seeds, others) returns outcome {
+    outcome is :planned(found) and found.total(listed, others) <= rival.total(listed, others)
+  }
+
+  :planned(rival) = planner.plan(theirs, size, only_rival) else return
+  no_seed_alone_does_better(theirs, size, seeds, others, rival_seed)
+  at = (rival_limit else trials.size) - 1
+  prove 0 <= at < trials.size and trials[at].limit == rival_limit
+  prove trials[at].matches_plan(listed, size, seeds, others)
+  prove trials[at].winner is some(winner)
+    and winner.costs.total.units <= rival.total(theirs, others)
+  total_ignores_limit(rival, listed, rival_limit, others)
+  if planner.plan(ours, size, seeds, others) is :planned(found) {
+    total_ignores_limit(found, listed, best_limit(trials), others)
+  }
+}
+
+proof fn total_ignores_limit(found: Plan, listed: List<Message>, limit: Probes?, others: [Frame]) {
+  claim found.total(under_limit(listed, limit), others) == found.total(listed, others)
 }
