@@ -50,16 +50,38 @@ def constant(name):
     return int(re.search(rf"#define msg_{name} (\d+)u", Path("table.h").read_text())[1])
 
 
-def check(ids, slots, limit_choices):
+def summary_number(summary, label):
+    return Decimal(re.search(rf"{label}: +([\d.]+)", summary)[1])
+
+
+def best_limit(trade):
+    """Returns the first limit that the report lists with the lowest total, or None for no limit."""
+    trials = [line.split() for line in trade.splitlines()[1:] if not line.endswith("-")]
+    limit = min(trials, key=lambda trial: Decimal(trial[-1]))[0]
+    return None if limit == "none" else int(limit)
+
+
+def check(ids, slots, limit_choices, bus_ids=(), max_rejection=None):
     rng = random.Random(slots)
     limits = [rng.choice(limit_choices) for _ in ids]
     frequencies = [Decimal(rng.choice(FREQUENCIES)) for _ in ids]
     lines = [f"M{row},{id},{frequencies[row]},{limits[row]}\n" for row, id in enumerate(ids)]
     Path("in.csv").write_text("name,id,frequency,max_probes\n" + "".join(lines))
     options = f"in.csv -o table.h --slots {slots} --seeds 20".split()
-    summary, listing = run([os.environ["PROGRAM"], *options]).replace(",", "").split("\n\n")
+    bus = {id: Decimal(rng.choice(FREQUENCIES)) for id in bus_ids}
+    if bus:
+        Path("bus.csv").write_text("id,frequency\n" + "".join(f"{id},{bus[id]}\n" for id in bus))
+        options += ["--others", "bus.csv"]
+    if max_rejection:
+        options += ["--max-rejection", str(max_rejection)]
+
+    summary, *trade, listing = run([os.environ["PROGRAM"], *options]).replace(",", "").split("\n\n")
+    assert len(trade) == (max_rejection == "auto")
+    in_force = best_limit(trade[0]) if trade else max_rejection
+    if in_force:
+        limits = [min(limit, in_force) for limit in limits]
     reported = [line.split() for line in listing.splitlines()[1:]]
-    cost = Decimal(re.search(r"Weighted cost: +([\d.]+)", summary)[1])
+    cost = summary_number(summary, "Weighted cost")
     worst, worst_id = re.search(r"Worst rejection: +(\d+) probes? as for (\w+)", summary).groups()
 
     near_misses = {id ^ (1 << bit) for id in ids[:500] for bit in range(32)}
@@ -81,6 +103,23 @@ def check(ids, slots, limit_choices):
     assert constant("MAX_PROBES") == max(probes for _, probes, _ in found)
     assert rejected[0][:2] == (-1, int(worst))
     assert all(row == -1 and probes <= int(worst) for row, probes, _ in rejected)
+
+    if in_force:
+        assert constant("MAX_PROBES") <= in_force == summary_number(summary, "Rejection limit")
+    if bus:
+        foreign = [(id, probes) for id, (row, probes, _) in zip(bus, look_up(bus)) if row == -1]
+        rejection_cost = sum(bus[id] * probes for id, probes in foreign)
+        assert f" {len(foreign)} identifiers {len(bus.keys() & ids)} skipped\n" in summary
+        assert summary_number(summary, "Rejection cost") == rejection_cost
+        assert summary_number(summary, "Total cost") == cost + rejection_cost
+
+    check_repeatable()
+
+
+def check_repeatable():
+    options = re.search(r"To repeat it: (.*) \*/", Path("table.h").read_text())[1].split()
+    run([os.environ["PROGRAM"], "in.csv", "-o", "again.h", *options])
+    assert Path("again.h").read_bytes() == Path("table.h").read_bytes()
 
 
 def extended_ids(count):
@@ -104,3 +143,11 @@ else:
 
     # Here a slot and a step need more than 16 bits.
     check(extended_ids(20_000), 131_071, [3, 8])
+
+    # A nearly full table, on a bus where two thirds of the identifiers are for other units.
+    whole_bus = extended_ids(360)
+    for max_rejection in [None, 5, "auto"]:
+        check(whole_bus[:120], 128, [3, 8, 200], whole_bus, max_rejection)
+
+    check(whole_bus[:90], 101, [2, 200], max_rejection=4)
+    check([1, 2], 64, [1], range(2048), "auto")  # There's no limit to consider but none.
