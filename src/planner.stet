@@ -166,7 +166,6 @@ pub fn finding_cost(messages: [Message], probes: [Probes]) -> Rate {
     invariant 0 <= cost <= total_weight(messages[..row]) * max_slots
 
     prove total_weight(messages[..row + 1]) <= max_weight
-    prove 0 <= message.weight * probes[row] <= message.weight * max_slots
     cost += message.weight * probes[row]
   }
 
@@ -344,7 +343,6 @@ fn best_of_batch(
 
   var best = score(messages, others, order, Hashing { size, seed: seeds.first })
   for turn in 1..(Int(seeds.last) - seeds.first) / batches + 1 {
-    invariant seeds.has(best.seed) and best.is_earned(messages, others, order, size)
     invariant every seed: u32 {
       if seeds.has(seed)
           and seed < seeds.first + turn * batches

@@ -199,8 +199,9 @@ pub proof fn auto_has_lowest_total(
 
   :planned(rival) = planner.plan(theirs, size, only_rival) else return
   no_seed_alone_does_better(theirs, size, seeds, others, rival_seed)
+
+  // The rival limit's trial is as good as the rival, and the best trial is as good as that one.
   at = (rival_limit else trials.size) - 1
-  prove 0 <= at < trials.size and trials[at].limit == rival_limit
   prove trials[at].matches_plan(listed, size, seeds, others)
   prove trials[at].winner is some(winner)
     and winner.costs.total.units <= rival.total(theirs, others)

@@ -38,7 +38,7 @@ proof fn step_shares_no_factor(hashing: Hashing, id: u32) {
       if size.is_power_of_two() {
         shift_is_power(size.trailing_zeros())
         power_of_two_has_even_factors(size.trailing_zeros(), factor, size / factor)
-        prove step % 2 == 1
+        prove step % 2 == 1  // So no even factor divides the step.
       } else {
         prime_has_no_factor(size, factor)
         prove step < size  // So the prime itself doesn't divide the step either.
