@@ -12,14 +12,28 @@ fn is_prefix(text: Str) -> Bool {
   text.get(0) is some(first) and first.is_letter() and is_c_word(text)
 }
 
-pub fn render(messages: [Message], built: SlotTable, prefix: Prefix, limit: Probes?) -> Text {
+// The elements of the array of identifiers. A lookup compares all 32 bits of its argument with
+// either, so 0x100A0 is never taken for 0x00A0.
+pub table IdType | c_name: Str | bytes: Size {
+  short          | "uint16_t"  | 2
+  full           | "uint32_t"  | 4
+}
+
+pub fn render(
+  messages: [Message],
+  built: SlotTable,
+  prefix: Prefix,
+  limit: Probes?,
+  id_type: IdType,
+) -> Text {
   proved require built.holds_only(messages)
   claim never panics
 
+  id_option = if id_type is :short { " --short-ids" } else { "" }
   limit_option = if limit is some(most) { " --max-rejection {most}" } else { "" }
   """
     /* Written by slotplan. Don't edit it: change the message list, and plan again.
-       To repeat it: --slots {built.hashing.size} --first-seed {built.hashing.seed} --seeds 1 --prefix {prefix}{limit_option} */
+       To repeat it: --slots {built.hashing.size} --first-seed {built.hashing.seed} --seeds 1 --prefix {prefix}{id_option}{limit_option} */
     #ifndef {prefix}_SLOTPLAN_H
     #define {prefix}_SLOTPLAN_H
 
@@ -30,7 +44,7 @@ pub fn render(messages: [Message], built: SlotTable, prefix: Prefix, limit: Prob
     #define {prefix}_MAX_PROBES {built.depth}u
 
     {row_names(messages, prefix)}
-    {arrays(messages, built, prefix)}
+    {arrays(messages, built, prefix, id_type)}
 
     {lookup_function(built.hashing, prefix)}
 
@@ -47,20 +61,21 @@ fn row_names(messages: [Message], prefix: Prefix) -> Text {
 }
 
 // Two arrays need less memory than one of structs, which would be padded.
-fn arrays(messages: [Message], built: SlotTable, prefix: Prefix) -> Text {
+fn arrays(messages: [Message], built: SlotTable, prefix: Prefix, id_type: IdType) -> Text {
   var ids = "", rows = ""
   for slot, contents in built.slots {
     if contents is some(entry) {
-      ids.add("\n    {hex_literal(entry.id)}, /* {slot}: {messages[entry.row].name} */")
-      rows.add("\n    {prefix}_ROW_{messages[entry.row].name},")
+      name = messages[entry.row].name
+      ids.add("\n    {hex_literal(entry.id, id_type.bytes)}, /* {slot}: {name} */")
+      rows.add("\n    {prefix}_ROW_{name},")
     } else {
-      ids.add("\n    {hex_literal(0)}, /* {slot} is empty */")
+      ids.add("\n    {hex_literal(0, id_type.bytes)}, /* {slot} is empty */")
       rows.add("\n    {prefix}_UNKNOWN,")
     }
   }
 
   """
-    static const uint32_t {prefix}_ids[{prefix}_SLOT_COUNT] = \{{ids}
+    static const {id_type.c_name} {prefix}_ids[{prefix}_SLOT_COUNT] = \{{ids}
     };
 
     static const {row_type(messages.size)} {prefix}_rows[{prefix}_SLOT_COUNT] = \{{rows}
@@ -103,4 +118,4 @@ fn lookup_function(hashing: Hashing, prefix: Prefix) -> Text {
     """
 }
 
-fn hex_literal(word: u32) -> Text { "0x{Int(word).hex(8).upper_ascii()}u" }
+fn hex_literal(word: u32, bytes: Size = 4) -> Text { "0x{Int(word).hex(2 * bytes).upper_ascii()}u" }

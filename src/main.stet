@@ -3,9 +3,9 @@ import cli
 import csv
 import io
 import system
-import ./c_header
+import ./c_header { IdType }
 import ./messages {
-  BadLine, Frame, Message, is_plannable, max_weight, parse, parse_traffic, traffic_weight,
+  BadLine, Frame, Message, id_text, is_plannable, max_weight, parse, parse_traffic, traffic_weight,
 }
 import ./planner { Seeds }
 import ./probing { Probes, SlotCount, default_size, is_table_size }
@@ -23,12 +23,17 @@ data Options {
   first_seed: u32 = 0,  // the seed to start from
   others: cli.File?,  // a CSV file of the bus's traffic, with the columns id and frequency
   max_rejection: MaxRejection?,  // the most slots that any lookup may read, or auto to choose
+  short_ids: Bool,  // store 16-bit identifiers, up to 0xFFFF
 }
   where seeds + first_seed <= 1 << 32, "--first-seed and --seeds go past the last seed, 4294967295",
     max_rejection != :auto or others is not none, "--max-rejection auto needs --others"
 
 Options is cli.Cli {
   input as "MESSAGES", out as "-o --out", max_rejection as "--max-rejection N"
+}
+
+fn Options.id_type(self) -> IdType {
+  if @short_ids { :short } else { :full }
 }
 
 type TableSize = Int where is_table_size(it), "must be a power of two or a prime, up to 1048576"
@@ -62,6 +67,13 @@ fn read_csv<T: Owned>(file: cli.File, parser: fn([u8]) -> T fails csv.ParseError
 fn refuse_overwriting(input: cli.File, out: cli.File, contents: Str) {
   is_same = io.is_same_file(input.path(), out.path()) catch e { fail Failure.lost_output("{e}") }
   if is_same { fail Failure.bad_input("--out would overwrite {contents}") }
+}
+
+// If an identifier were cut to 16 bits, it wouldn't be found, and an unknown one might pass for it.
+fn refuse_long_ids(messages: [Message], input: cli.File) {
+  long = messages.first_where(message => message.id > 0xffff) else return
+  problem = "{long.name} has the id {id_text(long.id)}, but --short-ids allows at most 0xFFFF"
+  fail Failure.bad_input("{input.text()}: {problem}")
 }
 
 fn save_header(out: cli.File, header: Str) {
@@ -179,7 +191,7 @@ fn answer(request: Request, options: Options) {
   }
 
   // The header and the reports are all made from that answer, unchanged.
-  claim before c_header.render(list, built, _, limit) {
+  claim before c_header.render(list, built, _, limit, _) {
     limit == request.limit and any planner.plan(planned_list, _, _, _) returned outcome {
       planned_list == list and outcome is :planned(found) and found.slots == built
     }
@@ -218,8 +230,12 @@ fn answer(request: Request, options: Options) {
     :overfull => fail Failure.no_table(report.overfull(messages.size, size))
   }
 
+  // This follows the planning, since --short-ids mustn't change the failure when there's no table.
+  if options.short_ids { refuse_long_ids(messages, options.input) }
+
   if options.out is some(out) {
-    save_header(out, c_header.render(messages, plan.slots, options.prefix, limit))
+    header = c_header.render(messages, plan.slots, options.prefix, limit, options.id_type())
+    save_header(out, header)
   }
 
   print_report(report.planned(messages, plan, seeds, traffic, limit, trials))

@@ -513,6 +513,8 @@ test "the header's options end with the limit, and repeat it without the traffic
       ("--others bus.csv --max-rejection 2", 24, " --max-rejection 2"),
       ("--others bus.csv --max-rejection auto", 24, " --max-rejection 2"),
       ("--max-rejection 5000", 26, " --max-rejection 5000"),
+      ("--short-ids", 26, " --short-ids"),
+      ("--others bus.csv --max-rejection auto --short-ids", 24, " --short-ids --max-rejection 2"),
     ] {
       expect expect_repeatable("{four_seeds} {options}")
         == "--slots 8 --first-seed {seed} --seeds 1 --prefix msg{ending}"
@@ -586,6 +588,44 @@ test "if no limit has a table, auto fails as it would with none" with scenarios 
       plain = run_command(command)
       expect plain.exit_code == 1 and run_command("{command} {auto} -o t.h") == plain
       expect read_file("t.h") is none
+    }
+  })
+}
+
+test "--short-ids changes only the header's identifiers, and how to repeat it" with scenarios {
+  header = three_messages_header.utf8_lossy()
+    .replace("--prefix msg", "--prefix msg --short-ids")
+    .replace("uint32_t msg_ids", "uint16_t msg_ids")
+    .replace("    0x0000", "    0x")
+  with_tool(() => {
+    expect run_command("in.csv -o t.h --slots 5 --first-seed 1 --seeds 1 --short-ids").exit_code
+      == 0
+    expect read_file("t.h") == header
+  })
+}
+
+test "--short-ids refuses a listed identifier that needs more than 16 bits" with scenarios {
+  with_tool(() => {
+    write_file("t.h", "old")
+    for id in ["0x10000", "0x800000A0", "0xFFFFFFFF"] {
+      write_file("in.csv", "{three_messages}\nFits,0xFFFF,1,4\nFuel,{id},0,4\nLater,0x20000,1,4")
+      refusal = "in.csv: Fuel has the id {id}, but --short-ids allows at most 0xFFFF"
+      expect_refusal("in.csv --seeds 4 --short-ids", refusal)
+      expect_refusal("in.csv --seeds 4 --short-ids -o t.h", refusal)
+      expect read_file("t.h") == "old"
+      expect run_command("in.csv --seeds 4").exit_code == 0
+    }
+  })
+}
+
+test "--short-ids doesn't change the failure when there's no table" with scenarios {
+  with_bus(() => {
+    for list in [six_messages, "{six_messages}\nFuel,0x10000,1,1"] {
+      write_file("list.csv", list)
+      for command in ["{four_seeds} --max-rejection 1", "list.csv --slots 2"] {
+        plain = run_command(command)
+        expect plain.exit_code == 1 and run_command("{command} --short-ids") == plain
+      }
     }
   })
 }

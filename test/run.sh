@@ -53,6 +53,10 @@ cmp bus.csv original.csv
 expect_exit 0 "$PROGRAM" --others bus.csv in.csv -o table.h
 expect_text out '1 identifier, 0 skipped'
 
+# The option takes no value, so what follows it is the list.
+expect_exit 0 "$PROGRAM" --short-ids in.csv -o table.h
+expect_text table.h 'uint16_t msg_ids'
+
 expect_exit 2 "$PROGRAM" missing
 expect_text err 'no such file or folder'
 
