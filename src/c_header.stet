@@ -1,7 +1,9 @@
 // Writes a plan as a C99 header. Its lookup has to stay in step with probing.stet and
 // SlotTable.lookup, which test/c_lookup.py checks by compiling and running it.
 import ./messages { Message, is_c_word }
-import ./probing { Hashing, Probes, first_multiplier, golden_multiplier, second_multiplier }
+import ./probing {
+  Hashing, Probes, SlotCount, first_multiplier, golden_multiplier, second_multiplier,
+}
 import ./slot_table { SlotTable }
 
 // Begins every name in the header, so that one program can have a table for each bus.
@@ -78,15 +80,26 @@ fn arrays(messages: [Message], built: SlotTable, prefix: Prefix, id_type: IdType
     static const {id_type.c_name} {prefix}_ids[{prefix}_SLOT_COUNT] = \{{ids}
     };
 
-    static const {row_type(messages.size)} {prefix}_rows[{prefix}_SLOT_COUNT] = \{{rows}
+    static const {row_type(messages.size).c_name} {prefix}_rows[{prefix}_SLOT_COUNT] = \{{rows}
     };
     """
 }
 
-table row_type(message_count: Size) -> Str {
-  0..=128      => "int8_t"
-  129..=32_768 => "int16_t"
-  else         => "int32_t"
+// The size of those two arrays once they're compiled.
+pub fn table_bytes(message_count: Size, size: SlotCount, id_type: IdType) -> Int {
+  size * (id_type.bytes + row_type(message_count).bytes)
+}
+
+table RowType | c_name: Str | bytes: Size {
+  int8        | "int8_t"    | 1
+  int16       | "int16_t"   | 2
+  int32       | "int32_t"   | 4
+}
+
+table row_type(message_count: Size) -> RowType {
+  0..=128      => :int8
+  129..=32_768 => :int16
+  else         => :int32
 }
 
 fn lookup_function(hashing: Hashing, prefix: Prefix) -> Text {

@@ -199,7 +199,7 @@ fn answer(request: Request, options: Options) {
 
   claim before save_header(_, header) { c_header.render returned header }
   claim before print_report(text) { report.planned returned text }
-  claim before report.planned(list, found, seeds, traffic, limit, trials) {
+  claim before report.planned(list, found, seeds, traffic, limit, trials, _) {
     planner.plan(list, _, seeds, _) returned :planned(found)
       and traffic == request.traffic
       and limit == request.limit
@@ -238,7 +238,7 @@ fn answer(request: Request, options: Options) {
     save_header(out, header)
   }
 
-  print_report(report.planned(messages, plan, seeds, traffic, limit, trials))
+  print_report(report.planned(messages, plan, seeds, traffic, limit, trials, options.id_type()))
 }
 
 fn complain(exit_code: u8, message: Str) -> u8 {

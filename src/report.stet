@@ -1,5 +1,6 @@
 // What the user reads about a plan, or about why there's none.
 import unicode
+import ./c_header { IdType, table_bytes }
 import ./evidence { count_contested, is_crowd }
 import ./messages { Message, Rate, id_text, is_plannable, max_weight, traffic_weight }
 import ./planner { Plan, Seeds, keeps_promises }
@@ -15,13 +16,15 @@ pub fn planned(
   traffic: Traffic?,
   limit: Probes?,
   trials: [Trial],
+  id_type: IdType,
 ) -> Text {
   proved require is_plannable(messages) and keeps_promises(plan, messages)
   proved require traffic_weight(others_in(traffic)) <= max_weight
   claim never panics
 
+  top = summary(messages, plan, seeds, traffic, limit, id_type)
   trade = if trials.is_empty() { "" } else { "{trial_costs(trials)}\n" }
-  "{summary(messages, plan, seeds, traffic, limit)}\n{trade}{message_costs(messages, plan)}"
+  "{top}\n{trade}{message_costs(messages, plan)}"
 }
 
 fn summary(
@@ -30,6 +33,7 @@ fn summary(
   seeds: Seeds,
   traffic: Traffic?,
   limit: Probes?,
+  id_type: IdType,
 ) -> Text {
   proved require is_plannable(messages) and keeps_promises(plan, messages)
   proved require traffic_weight(others_in(traffic)) <= max_weight
@@ -38,10 +42,18 @@ fn summary(
   costs = plan.costs(messages, others_in(traffic))
   var text = """
     Table:            {messages.size.with_noun("message", "messages")} in {slots_text(hashing.size)}
+
+    """
+  if id_type is :short {
+    memory = table_bytes(messages.size, hashing.size, id_type)
+    text.add("Table memory:     {memory.with_commas()} bytes\n")
+  }
+
+  text.add("""
     Seed:             {hashing.seed} (tried {seeds_text(seeds)})
     Weighted cost:    {cost_text(costs.weighted, messages.sum(message => Int(message.weight)))}
 
-    """
+    """)
   if traffic is some(bus) {
     count = bus.others.size.with_noun("identifier", "identifiers")
     text.add("""
