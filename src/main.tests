@@ -581,6 +581,38 @@ test "auto may choose no limit" with scenarios {
   })
 }
 
+test "if auto chooses no limit, the summary has no line for it" with scenarios {
+  stdout = """
+    Table:            6 messages in 8 slots
+    Seed:             26 (tried seeds 23 to 26)
+    Weighted cost:    370.3 (1.004 probes per arrival)
+    Other traffic:    1 identifier, 0 skipped
+    Rejection cost:   0.5 (2.000 probes per arrival)
+    Total cost:       370.8
+    Worst rejection:  4 probes, as for 0x000
+
+    max_rejection  seed  weighted  rejection   total
+    1                 -         -          -       -
+    2                23     388.3       0.25  388.55
+    3                26     372.1        0.5   372.6
+    none             26     370.3        0.5   370.8
+
+    name         id  slot  probes  limit  frequency  cost
+    Brake     0x0A0     7       1      1        200   200
+    Steering  0x0C2     6       1      2        100   100
+    Wheels    0x1A0     3       1      3         47    47
+    Gear      0x2C0     5       1      4         19    19
+    Door      0x470     1       1      4        2.3   2.3
+    Odometer  0x520     4       4      4        0.5     2
+
+    """
+  with_bus(() => {
+    write_file("list.csv", six_messages.replace(",5", ",4"))
+    write_file("bus.csv", "id,frequency\n0x5E0,0.25\n")
+    expect run_command("{four_seeds} {auto}") == CommandResult { stdout }
+  })
+}
+
 test "if no limit has a table, auto fails as it would with none" with scenarios {
   with_bus(() => {
     write_file("list.csv", three_messages)
