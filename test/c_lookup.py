@@ -25,6 +25,18 @@ int main(void)
     return 0;
 }
 """
+
+# Prints the size of the two arrays, from the header just as it was written.
+SIZE_DRIVER = r"""
+#include <stdio.h>
+#include "table.h"
+
+int main(void)
+{
+    printf("%zu\n", sizeof msg_ids + sizeof msg_rows);
+    return 0;
+}
+"""
 COUNTED_READ = "(probes++, last_slot = slot, msg_rows[slot])"
 COMPILE = "cc -std=c99 -O1 -Wall -Wextra -Wconversion -pedantic -Werror driver.c -o driver".split()
 FREQUENCIES = "0 0.001 0.125 1 2.5 10 50 100 1234.05".split()
@@ -46,6 +58,12 @@ def look_up(ids):
     return [tuple(map(int, line.split())) for line in lines]
 
 
+def compiled_bytes():
+    Path("driver.c").write_text(SIZE_DRIVER)
+    run(COMPILE)
+    return int(run(["./driver"]))
+
+
 def constant(name):
     return int(re.search(rf"#define msg_{name} (\d+)u", Path("table.h").read_text())[1])
 
@@ -61,7 +79,7 @@ def best_limit(trade):
     return None if limit == "none" else int(limit)
 
 
-def check(ids, slots, limit_choices, bus_ids=(), max_rejection=None):
+def check(ids, slots, limit_choices, bus_ids=(), max_rejection=None, short_ids=False):
     rng = random.Random(slots)
     limits = [rng.choice(limit_choices) for _ in ids]
     frequencies = [Decimal(rng.choice(FREQUENCIES)) for _ in ids]
@@ -74,6 +92,8 @@ def check(ids, slots, limit_choices, bus_ids=(), max_rejection=None):
         options += ["--others", "bus.csv"]
     if max_rejection:
         options += ["--max-rejection", str(max_rejection)]
+    if short_ids:
+        options += ["--short-ids"]
 
     summary, *trade, listing = run([os.environ["PROGRAM"], *options]).replace(",", "").split("\n\n")
     assert len(trade) == (max_rejection == "auto")
@@ -104,6 +124,8 @@ def check(ids, slots, limit_choices, bus_ids=(), max_rejection=None):
     assert rejected[0][:2] == (-1, int(worst))
     assert all(row == -1 and probes <= int(worst) for row, probes, _ in rejected)
 
+    if short_ids:
+        assert summary_number(summary, "Table memory") == compiled_bytes()
     if in_force:
         assert constant("MAX_PROBES") <= in_force == summary_number(summary, "Rejection limit")
     if bus:
@@ -151,3 +173,14 @@ else:
 
     check(whole_bus[:90], 101, [2, 200], max_rejection=4)
     check([1, 2], 64, [1], range(2048), "auto")  # There's no limit to consider but none.
+
+    # With 16 bits stored, the near misses include identifiers that differ only above them.
+    check([7], 1, [1], short_ids=True)
+    check([0, 0xFFFF], 2, [2], short_ids=True)
+    check([1, 2], 509, [1], short_ids=True)
+    for count, slots in [(128, 128), (129, 256), (32_768, 40_009), (32_769, 65_536)]:
+        check(range(count), slots, [8, 200], short_ids=True)
+
+    standard = range(0, 0x780, 16)
+    mixed_bus = [*range(0x100), *(id | 1 << 31 for id in standard)]
+    check(standard, 128, [3, 8, 200], mixed_bus, "auto", short_ids=True)
