@@ -29,6 +29,12 @@ pub fn render(
   id_type: IdType,
 ) -> Text {
   proved require built.holds_only(messages)
+
+  // The compiler never has to cut an identifier down to fit the array.
+  proved require every slot in built.slots {
+    if id_type is :short and slot is some(entry) { u16.wrap(entry.id) == entry.id }
+  }
+
   claim never panics
 
   id_option = if id_type is :short { " --short-ids" } else { "" }
@@ -87,6 +93,12 @@ fn arrays(messages: [Message], built: SlotTable, prefix: Prefix, id_type: IdType
 
 // The size of those two arrays once they're compiled.
 pub fn table_bytes(message_count: Size, size: SlotCount, id_type: IdType) -> Int {
+  claim if id_type is :short {
+    result
+      == 2 * size
+        + size * if message_count <= 128 { 1 } else if message_count <= 32_768 { 2 } else { 4 }
+  }
+
   size * (id_type.bytes + row_type(message_count).bytes)
 }
 

@@ -216,6 +216,20 @@ fn answer(request: Request, options: Options) {
     }
   }
 
+  // Both have 16-bit identifiers just when those were asked for.
+  claim before c_header.render(_, _, _, _, id_type) { (id_type is :short) == options.short_ids }
+  claim before report.planned(_, _, _, _, _, _, id_type) {
+    (id_type is :short) == options.short_ids
+  }
+
+  // A table is refused just when they can't hold it, and then nothing is saved or reported.
+  claim (fails :bad_input(_))
+    == (options.short_ids
+      and planner.plan returned :planned(_)
+      and request.messages.any(message => message.id >= 1 << 16))
+
+  claim if fails :bad_input(_) { save_header never called and print_report never called }
+
   // It says that there's no table just when the planner does.
   claim (fails :no_table(_))
     == (planner.plan returned :crowded(_, _) or planner.plan returned :overfull)
