@@ -1,7 +1,7 @@
 # Notes
 
 ## Open questions
-- **What should `--short-ids` do if a listed identifier is above 0xFFFF?** Assumed that the list is refused, with exit code 2, whether or not a header was asked for. Cutting the identifier to 16 bits would break rules 1 and 2, and falling back to 32 bits would spend flash that the user asked to save. If no seed has a table anyway, the failure is the usual one.
+None.
 
 ## Rules that must always hold
 1. Every message that I listed is found, as itself, within its own probe limit.
@@ -25,7 +25,7 @@
 - A failure is shown for the seed that placed the most messages before it was stuck, taking the lowest limits first. Without any one member, the named group would fit, but that seed may have other such groups.
 - If there are more messages than slots, the group is all of them, and they aren't listed. The only advice is more slots, since no limit could help.
 - Any other failure suggests a higher `--max-rejection` just when that lowered the limit of one of the group's members. If `auto` finds no table, the failure is the one for no limit.
-- `--short-ids` narrows only what's stored. The lookup still takes and compares all 32 bits, so `--others` may have identifiers above 0xFFFF. If the message list has several, the refusal names the first.
+- `--short-ids` narrows only what's stored. The lookup still takes and compares all 32 bits, so `--others` may have identifiers above 0xFFFF. A message list that has one is refused whether or not a header was asked for, and the refusal names the first.
 - The header's "To repeat it" options include `--short-ids` if it was given, before any `--max-rejection N`, which comes last.
 - A run that finds no table leaves an existing header as it was. The header is written before the report is printed. A run that's killed as it saves may leave a hidden file beside the header, which the next save removes.
 - The CSV's columns may come in any order and any case, and others are ignored, even if their headings repeat. Cells are trimmed, and may be separated by commas, semicolons, tabs or bars. The decimal mark is always a point.
