@@ -734,3 +734,14 @@ test "a row takes a second byte from 129 messages" with scenarios {
     }
   })
 }
+
+test "a second --others is refused, and the first one's file is kept" with scenarios {
+  with_bus(() => {
+    write_file("body.csv", "id,frequency\n0x5E0,0.25\n")
+    expect_refusal(
+      "{four_seeds} --others bus.csv --others body.csv -o bus.csv",
+      "--others was given twice (see --help)",
+    )
+    expect read_file("bus.csv") == whole_bus
+  })
+}
