@@ -745,3 +745,62 @@ test "a second --others is refused, and the first one's file is kept" with scena
     expect read_file("bus.csv") == whole_bus
   })
 }
+
+// Each option that takes a value, by all of its names, with two values that it accepts.
+const valued_options: List<(List<Text>, List<Text>)> = [
+  (["-o", "--out"], ["a.h", "b.h"]),
+  (["--prefix"], ["msg", "can0"]),
+  (["--slots"], ["8", "16"]),
+  (["--seeds"], ["4", "5"]),
+  (["--first-seed"], ["0", "23"]),
+  (["--others"], ["bus.csv", "list.csv"]),
+  (["--max-rejection"], ["3", "4"]),
+]
+
+test "no option's value is dropped: each that --help lists is refused if it's given twice"
+    with scenarios {
+  with_bus(() => {
+    listed = run_command("--help").stdout.words().filter(word => word.starts_with("--"))
+    expect listed.join(" ")
+      == "{valued_options.map(((names, _)) => names[names.size - 1]).join(" ")} --short-ids --help"
+
+    for (names, values) in valued_options {
+      for first in names {
+        for second in names {
+          for value in values {
+            outcome = run_command("{first} {values[0]} list.csv {second} {value}")
+            expect outcome.exit_code == 2 and outcome.stdout == ""
+            expect names.any(name => outcome.stderr.contains("{name} was given twice"))
+          }
+        }
+      }
+    }
+
+    expect read_file("a.h") is none and read_file("b.h") is none
+  })
+}
+
+type Role = operand | others | out
+type Roles = List<(Role, Bool)> where it.size <= 4
+
+test "no command line gets a file overwritten that it names as an input" (roles: Roles)
+    with scenarios {
+  with_bus(() => {
+    // Either of these files will do as the list or as the traffic.
+    for file in ["a.csv", "b.csv"] { write_file(file, six_messages) }
+    var command = "list.csv --seeds 4", inputs: List<Text> = ["list.csv"]
+    for (role, is_first) in roles {
+      file = if is_first { "a.csv" } else { "b.csv" }
+      command += match role {
+        :operand => " {file}"
+        :others => " --others {file}"
+        :out => " -o ./{file}"
+      }
+
+      if role is not :out { inputs.push(file) }
+    }
+
+    _ = run_command(command)
+    for file in inputs { expect read_file(file) == six_messages }
+  })
+}
