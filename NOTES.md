@@ -12,7 +12,7 @@ None.
 6. The report's costs, including the rejection cost and the total on my traffic, are exactly what the written table's lookup takes, and no unknown identifier takes more than the reported worst.
 7. With a limit of N in force, no identifier, listed or not, takes more than N probes.
 8. The header's "To repeat it" options and the message list alone give the same header again, byte for byte.
-9. A run never leaves me half a table, or overwrites either of my input files.
+9. A run never leaves me half a table, or overwrites a file that I named as an input.
 10. The reported table memory is exactly the size of the written header's two arrays, once compiled.
 11. The header compiles as C99 without warnings.
 

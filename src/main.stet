@@ -260,7 +260,7 @@ fn complain(exit_code: u8, message: Str) -> u8 {
 }
 
 fn main() -> u8 {
-  options = cli.read<Options>("slotplan") catch e { return cli.report(e) }
+  options = cli.read<Options>("slotplan", reject_repeats: true) catch e { return cli.report(e) }
   run(options) catch failure {
     return match failure {
       :no_table(explanation) => {

@@ -746,6 +746,13 @@ test "a second --others is refused, and the first one's file is kept" with scena
   })
 }
 
+test "a second --short-ids is ignored" with scenarios {
+  with_bus(() => {
+    stdout = run_command("{four_seeds} --short-ids").stdout
+    expect run_command("{four_seeds} --short-ids --short-ids") == CommandResult { stdout }
+  })
+}
+
 // Each option that takes a value, by all of its names, with two values that it accepts.
 const valued_options: List<(List<Text>, List<Text>)> = [
   (["-o", "--out"], ["a.h", "b.h"]),
