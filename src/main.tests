@@ -811,3 +811,21 @@ test "no command line gets a file overwritten that it names as an input" (roles:
     for file in inputs { expect read_file(file) == six_messages }
   })
 }
+
+test "two ditto marks, which would drop a message, are refused" with scenarios {
+  list = """
+    name,id,frequency,max_probes,note
+    A,1,1,4,chassis
+    B,2,1,4,"
+    C,3,1,4,"
+    D,4,1,4,x
+    """
+  with_tool(() => {
+    write_file("in.csv", list)
+    expect_refusal(
+      "in.csv -o t.h",
+      "in.csv: line 3: a cell has a line break between its quotes, which could hide a message",
+    )
+    expect read_file("t.h") is none
+  })
+}
