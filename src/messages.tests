@@ -118,3 +118,26 @@ test "the traffic is held to the list's rules and limits" {
   utf16: [u8] = [0xff, 0xfe, 'i', 0]
   expect parse_traffic(utf16) fails BadLine { line: 1, problem: :utf16 }
 }
+
+// What people and spreadsheets leave in a column of notes.
+const notes: List<Text> = ["x", "", `"`, `""`, `"see`, `above"`, `"a,b"`]
+
+test "in a list that's accepted, every line after the headings that isn't empty is one message" {
+  var accepted = 0
+  for line_end in ["\n", "\r\n", "\n\n", "\r"] {
+    for choice in 0..notes.size.pow(4) {
+      // Each of the four lines gets one of the notes, in every combination.
+      lines = List.filled_by(4, at => {
+        cells = if at == 0 { header.trim() } else { "M{at},{at},1,4" }
+        "{cells},{notes[choice / notes.size.pow(at) % notes.size]}"
+      })
+
+      messages = parse(lines.join(line_end)) catch _ { continue }
+      expect messages.map(message => message.name) == ["M1", "M2", "M3"]
+      accepted += 1
+    }
+  }
+
+  // Four of the notes are whole cells, and a CR alone doesn't end a row.
+  expect accepted == 3 * 4.pow(4)
+}
