@@ -15,6 +15,7 @@ None.
 9. A run never leaves me half a table, or overwrites a file that I named as an input.
 10. The reported table memory is exactly the size of the written header's two arrays, once compiled.
 11. The header compiles as C99 without warnings.
+12. In an accepted message list, every line after the headings that isn't empty becomes one message.
 
 ## Other rules
 - One probe is one slot read, including the empty slot that ends a rejection. Any 32-bit identifier may arrive, so the worst rejection is taken over all of them.
@@ -29,7 +30,7 @@ None.
 - The header's "To repeat it" options include `--short-ids` if it was given, before any `--max-rejection N`, which comes last.
 - A run that finds no table leaves an existing header as it was. The header is written before the report is printed. A run that's killed as it saves may leave a hidden file beside the header, which the next save removes.
 - The CSV's columns may come in any order and any case, and others are ignored, even if their headings repeat. Cells are trimmed, and may be separated by commas, semicolons, tabs or bars. The decimal mark is always a point.
-- The CSV may be in UTF-8 or an 8-bit encoding such as Windows-1252, but not in UTF-16. Every row needs as many cells as the headings. Empty lines are skipped, but a row of empty cells is refused.
+- The CSV may be in UTF-8 or an 8-bit encoding such as Windows-1252, but not in UTF-16. Every row needs as many cells as the headings. Empty lines are skipped, but a row of empty cells is refused, and so is a line of just spaces or tabs. In a message list's quoted cell, a CR alone counts as a line break.
 - An empty list, a repeated name and a repeated identifier are refused. So is an identifier such as `080`, which is probably hexadecimal without its `0x`.
 - A frequency that needs more than three decimal places is refused, and not rounded. Frequencies may add up to 1,000,000,000, which with the largest table size keeps costs exact in 64 bits.
-- The `--others` file follows the same rules for the CSV, `id` and `frequency`, and may have from 0 to 1,048,576 rows. A row that's skipped, because it's in the message list, still has to be valid, and counts toward the limits on rows and frequencies.
+- The `--others` file follows the same rules for the CSV, `id` and `frequency`, apart from line breaks, and may have from 0 to 1,048,576 rows. A row that's skipped, because it's in the message list, still has to be valid, and counts toward the limits on rows and frequencies.

@@ -207,10 +207,9 @@ fn draw_cell(edit rng: random.Rng, separator: Str) -> List<u8> {
   concat([`"`, cell.replace(`"`, `""`), `"`])
 }
 
-test "other columns make no difference, whatever they hold" (draw: u64) with scenarios {
-  var rng = random.new(draw)
-  separator = [",", ";", "\t", "|"][rng.below(4)]
-  var lines = three_messages.lines().map(line => line.split(',').map(cell => concat([cell])))
+// The file's rows, with drawn columns among its own.
+fn with_other_columns(edit rng: random.Rng, file: Str, separator: Str) -> List<List<u8>> {
+  var lines = file.lines().map(line => line.split(',').map(cell => concat([cell])))
   for _ in 0..=rng.below(2) {
     column = List.filled_by(lines.size, _ => draw_cell(edit rng, separator))
     for _ in 0..=rng.below(2) {
@@ -219,8 +218,36 @@ test "other columns make no difference, whatever they hold" (draw: u64) with sce
     }
   }
 
-  list = lines.map(line => line.join(separator)).join("\n")
-  with_tool(() => expect_read_as(list, three_messages))
+  lines.map(line => line.join(separator))
+}
+
+const line_break_advice = "a cell has a line break between its quotes, which could hide a message"
+
+test "a list's other columns make no difference, unless they hold a line break" (draw: u64)
+    with scenarios {
+  var rng = random.new(draw)
+  rows = with_other_columns(edit rng, three_messages, [",", ";", "\t", "|"][rng.below(4)])
+  with_tool(() => {
+    unbroken = rows.map(row => row.replace("\r", " ").replace("\n", " "))
+    expect_read_as(unbroken.join("\n"), three_messages)
+    if rows.find_where(row => row.has('\r') or row.has('\n')) is some(at) {
+      write_file("in.csv", rows.join("\n"))
+      expect_refusal("in.csv", "in.csv: line {at + 1}: {line_break_advice}")
+    }
+  })
+}
+
+test "the traffic's other columns make no difference, whatever they hold" (draw: u64)
+    with scenarios {
+  var rng = random.new(draw)
+  bus = "id,frequency\n0x0B4,100\n0x470,2\n0x5E0,0.25"
+  rows = with_other_columns(edit rng, bus, [",", ";", "\t", "|"][rng.below(4)])
+  with_tool(() => {
+    write_file("bus.csv", bus)
+    stdout = run_command("in.csv --seeds 4 --others bus.csv").stdout
+    write_file("bus.csv", rows.join("\n"))
+    expect run_command("in.csv --seeds 4 --others bus.csv") == CommandResult { stdout }
+  })
 }
 
 test "bad options are refused" with scenarios {
@@ -822,10 +849,7 @@ test "two ditto marks, which would drop a message, are refused" with scenarios {
     """
   with_tool(() => {
     write_file("in.csv", list)
-    expect_refusal(
-      "in.csv -o t.h",
-      "in.csv: line 3: a cell has a line break between its quotes, which could hide a message",
-    )
+    expect_refusal("in.csv -o t.h", "in.csv: line 3: {line_break_advice}")
     expect read_file("t.h") is none
   })
 }

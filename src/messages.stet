@@ -37,6 +37,7 @@ pub table Problem        | advice: Str {
   utf16                  | "the file is in UTF-16, so save it as UTF-8"
   missing_column         | "the first line must name the columns name, id, frequency and max_probes"
   missing_traffic_column | "the first line must name the columns id and frequency"
+  line_break             | "a cell has a line break between its quotes, which could hide a message"
   bad_name               | "name must consist of ASCII letters, digits and underscores"
   bad_id                 | "id must fit in 32 bits, and be hexadecimal with 0x or decimal with no leading zero"
   bad_frequency          | "frequency must be from 0 to 1000000000, with at most three decimal places"
@@ -76,13 +77,18 @@ pub fn parse_traffic(file: [u8]) -> List<Frame> {
 }
 
 // The columns that one kind of file needs. It may have others, which are ignored.
-data Layout { headings: List<Text>, if_missing: Problem }
+data Layout { headings: List<Text>, if_missing: Problem, allows_line_breaks: Bool }
 
-const traffic_layout = Layout { headings: ["id", "frequency"], if_missing: :missing_traffic_column }
+const traffic_layout = Layout {
+  headings: ["id", "frequency"],
+  if_missing: :missing_traffic_column,
+  allows_line_breaks: true,  // Exports have long comments, and a lost row makes no lookup wrong.
+}
 
 const list_layout = Layout {
   headings: ["name", "id", "frequency", "max_probes"],
   if_missing: :missing_column,
+  allows_line_breaks: false,  // Two stray quotes would make one cell of the messages between them.
 }
 
 // Where a layout's headings are, in a row of `count` cells.
@@ -99,14 +105,27 @@ fn each_row(file: [u8], layout: Layout, add: fn(Row) fails Problem) {
   // The cells that are used have to be ASCII, so the encoding of the others doesn't matter.
   text = file.utf8_lossy()
   var reader = csv.reader(text, find_separator(text, layout))
-  columns = read_columns(edit reader, layout)
+  if not next_row(edit reader, layout) { fail BadLine { line: 1, problem: layout.if_missing } }
+  columns = find_columns(reader, layout)
 
-  while reader.next() {
+  while next_row(edit reader, layout) {
     line = reader.line
     if reader.row.size != columns.count { fail csv.ParseError { line, kind: :wrong_cell_count } }
     row = Row { cells: reader.row, positions: columns.positions }
     add(row) catch problem { fail BadLine { line, problem } }
   }
+}
+
+const line_breaks = ascii_set("\r\n")
+
+fn next_row(edit reader: csv.Reader, layout: Layout) -> Bool {
+  if not reader.next() { return false }
+  if not layout.allows_line_breaks
+      and reader.row.any(cell => cell.find_in(line_breaks) is not none) {
+    fail BadLine { line: reader.line, problem: :line_break }
+  }
+
+  true
 }
 
 // The tab comes first, since trimming the headings would hide it from the others.
@@ -117,7 +136,8 @@ const separators: List<csv.Separator> = ['\t', ',', ';', '|']
 fn find_separator(text: Str, layout: Layout) -> csv.Separator {
   for separator in separators {
     var reader = csv.reader(text, separator)
-    _ = read_columns(edit reader, layout) catch _ { continue }
+    _ = reader.next() catch _ { continue }
+    _ = find_columns(reader, layout) catch _ { continue }
     return separator
   }
 
@@ -125,8 +145,7 @@ fn find_separator(text: Str, layout: Layout) -> csv.Separator {
 }
 
 // csv.named_reader would refuse a repeated heading even among the columns that are ignored.
-fn read_columns(edit reader: csv.Reader, layout: Layout) -> Columns {
-  if not reader.next() { fail BadLine { line: 1, problem: layout.if_missing } }
+fn find_columns(reader: csv.Reader, layout: Layout) -> Columns {
   line = reader.line
   headings = reader.row.map(heading => heading.trim().lower_ascii())
   var positions = List<Size>()

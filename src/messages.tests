@@ -141,3 +141,15 @@ test "in a list that's accepted, every line after the headings that isn't empty 
   // Four of the notes are whole cells, and a CR alone doesn't end a row.
   expect accepted == 3 * 4.pow(4)
 }
+
+test "a line break is refused as that, on the line where its row begins" {
+  gap = each("\n", "\r\n", "\r")
+  for (text, line) in [
+    ("{header}\n\"A{gap}\",1,1,1\n", 3),     // Trimming would hide this one.
+    ("{header}A,1,1,\"{gap}B,2,\",1\n", 2),  // This row also has a cell too many.
+    ("\nname,id,\"frequency{gap}\",max_probes\nA,1,1,1\n", 2),
+    ("name;id;\"frequency{gap}(Hz)\";max_probes\nA;1;1;1\n", 1),
+  ] {
+    expect parse(text) fails BadLine { line, problem: :line_break }
+  }
+}
