@@ -853,3 +853,13 @@ test "two ditto marks, which would drop a message, are refused" with scenarios {
     expect read_file("t.h") is none
   })
 }
+
+const thousands_advice = "a frequency such as 1.000 is unclear between semicolons, so write 1000 for a thousand or 1.0000 for one"
+
+test "between semicolons, a frequency of 1.000 is refused" with scenarios {
+  with_tool(() => {
+    write_file("in.csv", "name;id;frequency;max_probes\nBrake;0x0A0;1.000;4\nDoor;0x470;20;4\n")
+    expect_refusal("in.csv -o t.h", "in.csv: line 2: {thousands_advice}")
+    expect read_file("t.h") is none
+  })
+}
