@@ -153,3 +153,39 @@ test "a line break is refused as that, on the line where its row begins" {
     expect parse(text) fails BadLine { line, problem: :line_break }
   }
 }
+
+// The weights that a list and the traffic each get for this frequency, or none where it's refused.
+fn weights_read(frequency: Str, separator: Str) -> (Int?, Int?) {
+  text = "{header}A,1,{frequency},1\n".replace(",", separator)
+  listed: Int? = some(parse(text)[0].weight) catch BadLine { line: 2, .. } { none }
+  other: Int? = some(parse_traffic(text)[0].weight) catch BadLine { line: 2, .. } { none }
+  (listed, other)
+}
+
+type Count = Int where 0 <= it <= 2_000_000
+
+test "a whole number from a German spreadsheet is read as itself, or refused" (count: Count) {
+  for number in [count, count % 1000, 1000 + count % 999_000] {
+    written = number.with_commas().replace(",", ".")
+    weight = if number < 1000 { number * 1000 } else { none }
+    for cell in [written, " {written} ", "\"{written}\""] {
+      expect weights_read(cell, ";") == (weight, weight)
+    }
+  }
+}
+
+test "a frequency that no whole number is written as is read alike with every separator" {
+  for whole in ["", "0", "00", "01", "012", "1", "33", "999", "1000", "+1"] {
+    for fraction in ["", "5", "25", "000", "125", "0000", "3330", "5e1"] {
+      frequency = "{whole}.{fraction}"
+      weight = Rate.read(frequency)?.units
+      for separator in [",", "\t", "|"] {
+        expect weights_read(frequency, separator) == (weight, weight)
+      }
+
+      is_whole_number = frequency.replace(".", "").to_int() is some(number)
+        and number.with_commas() == frequency.replace(".", ",")
+      if not is_whole_number { expect weights_read(frequency, ";") == (weight, weight) }
+    }
+  }
+}
