@@ -29,7 +29,7 @@ None.
 - `--short-ids` narrows only what's stored. The lookup still takes and compares all 32 bits, so `--others` may have identifiers above 0xFFFF. A message list that has one is refused whether or not a header was asked for, and the refusal names the first.
 - The header's "To repeat it" options include `--short-ids` if it was given, before any `--max-rejection N`, which comes last.
 - A run that finds no table leaves an existing header as it was. The header is written before the report is printed. A run that's killed as it saves may leave a hidden file beside the header, which the next save removes.
-- The CSV's columns may come in any order and any case, and others are ignored, even if their headings repeat. Cells are trimmed, and may be separated by commas, semicolons, tabs or bars. The decimal mark is always a point.
+- The CSV's columns may come in any order and any case, and others are ignored, even if their headings repeat. Cells are trimmed, and may be separated by commas, semicolons, tabs or bars.
 - The CSV may be in UTF-8 or an 8-bit encoding such as Windows-1252, but not in UTF-16. Every row needs as many cells as the headings. Empty lines are skipped, but a row of empty cells is refused, and so is a line of just spaces or tabs. In a message list's quoted cell, a CR alone counts as a line break.
 - An empty list, a repeated name and a repeated identifier are refused. So is an identifier such as `080`, which is probably hexadecimal without its `0x`.
 - A frequency that needs more than three decimal places is refused, and not rounded. Frequencies may add up to 1,000,000,000, which with the largest table size keeps costs exact in 64 bits.

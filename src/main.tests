@@ -863,3 +863,41 @@ test "between semicolons, a frequency of 1.000 is refused" with scenarios {
     expect read_file("t.h") is none
   })
 }
+
+test "other frequencies are read between semicolons, and so is 1.000 between commas"
+    with scenarios {
+  list = """
+    name;id;frequency;max_probes
+    Brake;0x0A0;1000.125;1
+    Steering;0x0C2;33.3330;2
+    Door;0x470;2.5;4
+    Odometer;0x520;0.125;4
+    """
+  bus = """
+    id,frequency,comment
+    0x0B4,1.000,"Engine speed,
+    from the ECM"
+    0x120,12.500,Torque
+    """
+  stdout = """
+    Table:            4 messages in 8 slots
+    Seed:             24 (tried seeds 23 to 26)
+    Weighted cost:    1036.083 (1.000 probes per arrival)
+    Other traffic:    2 identifiers, 0 skipped
+    Rejection cost:   13.5 (1.000 probes per arrival)
+    Total cost:       1049.583
+    Worst rejection:  1 probe, as for 0x000
+
+    name         id  slot  probes  limit  frequency      cost
+    Brake     0x0A0     3       1      1   1000.125  1000.125
+    Steering  0x0C2     6       1      2     33.333    33.333
+    Door      0x470     7       1      4        2.5       2.5
+    Odometer  0x520     1       1      4      0.125     0.125
+
+    """
+  with_bus(() => {
+    write_file("list.csv", list)
+    write_file("bus.csv", bus)
+    expect run_command("{four_seeds} --others bus.csv") == CommandResult { stdout }
+  })
+}

@@ -41,6 +41,7 @@ pub table Problem        | advice: Str {
   bad_name               | "name must consist of ASCII letters, digits and underscores"
   bad_id                 | "id must fit in 32 bits, and be hexadecimal with 0x or decimal with no leading zero"
   bad_frequency          | "frequency must be from 0 to 1000000000, with at most three decimal places"
+  unclear_frequency      | "a frequency such as 1.000 is unclear between semicolons, so write 1000 for a thousand or 1.0000 for one"
   bad_limit              | "max_probes must be a whole number, and at least 1"
   repeated_name          | "an earlier message has the same name"
   repeated_id            | "an earlier message has the same id"
@@ -72,7 +73,11 @@ pub fn parse_traffic(file: [u8]) -> List<Frame> {
   claim if succeeds { result.all_distinct(frame => frame.id) }
 
   var traffic = CollectedTraffic {}
-  each_row(file, traffic_layout, row => traffic.add(parse_frame(row.cell(0), row.cell(1))))
+  each_row(
+    file,
+    traffic_layout,
+    row => traffic.add(parse_frame(row.cell(0), row.cell(1), row.separator)),
+  )
   traffic.frames
 }
 
@@ -94,7 +99,7 @@ const list_layout = Layout {
 // Where a layout's headings are, in a row of `count` cells.
 data Columns { positions: List<Size>, count: Size }
 
-data Row { cells: [Text], positions: [Size] }
+data Row { cells: [Text], positions: [Size], separator: csv.Separator }
 
 // The cell below the heading that has this position in the layout.
 fn Row.cell(self, heading: Size) -> Str { @cells[@positions[heading]].trim() }
@@ -104,14 +109,15 @@ fn each_row(file: [u8], layout: Layout, add: fn(Row) fails Problem) {
 
   // The cells that are used have to be ASCII, so the encoding of the others doesn't matter.
   text = file.utf8_lossy()
-  var reader = csv.reader(text, find_separator(text, layout))
+  separator = find_separator(text, layout)
+  var reader = csv.reader(text, separator)
   if not next_row(edit reader, layout) { fail BadLine { line: 1, problem: layout.if_missing } }
   columns = find_columns(reader, layout)
 
   while next_row(edit reader, layout) {
     line = reader.line
     if reader.row.size != columns.count { fail csv.ParseError { line, kind: :wrong_cell_count } }
-    row = Row { cells: reader.row, positions: columns.positions }
+    row = Row { cells: reader.row, positions: columns.positions, separator }
     add(row) catch problem { fail BadLine { line, problem } }
   }
 }
@@ -198,17 +204,29 @@ fn CollectedTraffic.add(edit self, frame: Frame) {
 fn parse_message(row: Row) -> Message {
   name = row.cell(0)
   if not is_c_word(name) { fail Problem.bad_name }
-  frame = parse_frame(row.cell(1), row.cell(2))
+  frame = parse_frame(row.cell(1), row.cell(2), row.separator)
   max_probes = row.cell(3).to_int() else fail Problem.bad_limit
   limit = Probes.of(max_probes) else fail Problem.bad_limit
   Message { name, id: frame.id, weight: frame.weight, limit }
 }
 
-fn parse_frame(id: Str, frequency: Str) -> Frame {
+fn parse_frame(id: Str, frequency: Str, separator: csv.Separator) -> Frame {
   number = parse_id(id) else fail Problem.bad_id
+
+  // A spreadsheet that separates cells with semicolons often writes a thousand as 1.000.
+  if separator == ';' and could_be_thousands(frequency) { fail Problem.unclear_frequency }
   rate = Rate.read(frequency) else fail Problem.bad_frequency
   weight = Weight.of(rate.units) else fail Problem.bad_frequency
   Frame { id: number, weight }
+}
+
+fn could_be_thousands(number: Str) -> Bool {
+  (before, some(after)) = number.cut('.') else return false
+  1 <= before.size <= 3
+    and after.size == 3
+    and not before.starts_with("0")
+    and before.bytes.all(byte => byte.is_digit())
+    and after.bytes.all(byte => byte.is_digit())
 }
 
 // Whether the text can be part of a name in C.
