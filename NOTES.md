@@ -16,6 +16,7 @@ None.
 10. The reported table memory is exactly the size of the written header's two arrays, once compiled.
 11. The header compiles as C99 without warnings.
 12. In an accepted message list, every line after the headings that isn't empty becomes one message.
+13. Two headers that have the same prefix and differ in any way don't compile in one C file.
 
 ## Other rules
 - One probe is one slot read, including the empty slot that ends a rejection. Any 32-bit identifier may arrive, so the worst rejection is taken over all of them.

@@ -1,5 +1,6 @@
 // Writes a plan as a C99 header. Its lookup has to stay in step with probing.stet and
 // SlotTable.lookup, which test/c_lookup.py checks by compiling and running it.
+import xxh
 import ./messages { Message, is_c_word }
 import ./probing {
   Hashing, Probes, SlotCount, first_multiplier, golden_multiplier, second_multiplier,
@@ -39,12 +40,11 @@ pub fn render(
 
   id_option = if id_type is :short { " --short-ids" } else { "" }
   limit_option = if limit is some(most) { " --max-rejection {most}" } else { "" }
-  """
+  comment = """
     /* Written by slotplan. Don't edit it: change the message list, and plan again.
        To repeat it: --slots {built.hashing.size} --first-seed {built.hashing.seed} --seeds 1 --prefix {prefix}{id_option}{limit_option} */
-    #ifndef {prefix}_SLOTPLAN_H
-    #define {prefix}_SLOTPLAN_H
-
+    """
+  body = """
     #include <stdint.h>
 
     #define {prefix}_MESSAGE_COUNT {messages.size}u
@@ -55,7 +55,26 @@ pub fn render(
     {arrays(messages, built, prefix, id_type)}
 
     {lookup_function(built.hashing, prefix)}
+    """
+  with_include_guard(comment, body, prefix)
+}
 
+// The guard's value is a hash of the rest of the header, so a second one with the same prefix is
+// only skipped if it's a copy. The + 0 is for older headers, whose guard has no value.
+fn with_include_guard(comment: Str, body: Str, prefix: Prefix) -> Text {
+  var hash = xxh.Xxh64.new()
+  hash.add(comment)
+  hash.add(body)
+  fingerprint = "0x{hash.digest().hex(16).upper_ascii()}u"
+  """
+    {comment}
+    #ifndef {prefix}_SLOTPLAN_H
+    #define {prefix}_SLOTPLAN_H {fingerprint}
+
+    {body}
+
+    #elif {prefix}_SLOTPLAN_H + 0 != {fingerprint}
+    #error "A different table with the prefix {prefix} is already included. Give each its own --prefix."
     #endif
 
     """

@@ -297,11 +297,18 @@ test "the header's own options repeat it" with scenarios {
   })
 }
 
+// The include guard's value changes with anything else in the header.
+fn without_fingerprint(header: Str) -> Text {
+  fingerprint = header.lines()[3].words().get(2) else panic("the guard has a value")
+  header.replace(fingerprint, "")
+}
+
 test "a prefix changes every name in the header, and nothing else" with scenarios {
   with_tool(() => {
     expect run_command("in.csv -o a.h --seeds 4").exit_code == 0
     expect run_command("in.csv -o b.h --seeds 4 --prefix can0").exit_code == 0
-    expect read_file("b.h") == read_file("a.h")?.replace("msg", "can0")
+    expect read_file("b.h").map(header => without_fingerprint(header))
+      == read_file("a.h").map(header => without_fingerprint(header).replace("msg", "can0"))
   })
 }
 
@@ -652,14 +659,14 @@ test "if no limit has a table, auto fails as it would with none" with scenarios 
 }
 
 test "--short-ids changes only the header's identifiers, and how to repeat it" with scenarios {
-  header = three_messages_header.utf8_lossy()
+  header = without_fingerprint(three_messages_header.utf8_lossy())
     .replace("--prefix msg", "--prefix msg --short-ids")
     .replace("uint32_t msg_ids", "uint16_t msg_ids")
     .replace("    0x0000", "    0x")
   with_tool(() => {
     expect run_command("in.csv -o t.h --slots 5 --first-seed 1 --seeds 1 --short-ids").exit_code
       == 0
-    expect read_file("t.h") == header
+    expect read_file("t.h").map(written => without_fingerprint(written)) == header
   })
 }
 

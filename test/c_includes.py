@@ -65,3 +65,6 @@ if shutil.which("cc") is None:
 else:
     expect_clash(header(CHASSIS), header(BODY))
     check_every_pair()
+
+    # An earlier slotplan's include guard has no value.
+    expect_clash("#define msg_SLOTPLAN_H\n", header(BODY))

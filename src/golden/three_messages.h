@@ -1,7 +1,7 @@
 /* Written by slotplan. Don't edit it: change the message list, and plan again.
    To repeat it: --slots 5 --first-seed 1 --seeds 1 --prefix msg */
 #ifndef msg_SLOTPLAN_H
-#define msg_SLOTPLAN_H
+#define msg_SLOTPLAN_H 0x2FCF99222420585Du
 
 #include <stdint.h>
 
@@ -56,4 +56,6 @@ static inline int32_t msg_lookup(uint32_t id)
     return msg_UNKNOWN;
 }
 
+#elif msg_SLOTPLAN_H + 0 != 0x2FCF99222420585Du
+#error "A different table with the prefix msg is already included. Give each its own --prefix."
 #endif
