@@ -908,3 +908,54 @@ test "other frequencies are read between semicolons, and so is 1.000 between com
     expect run_command("{four_seeds} --others bus.csv") == CommandResult { stdout }
   })
 }
+
+test "columns may be lined up with tabs" with scenarios {
+  list = "name\t\t|\tid\t|\tfrequency\t|\tmax_probes\n"
+    + "BrakePressure\t|\t0x0A0\t|\t200\t\t|\t1\n"
+    + "Door\t\t|\t0x470\t|\t2\t\t|\t6\n"
+  stdout = """
+    Table:            2 messages in 4 slots
+    Seed:             2 (tried seeds 0 to 999)
+    Weighted cost:    202 (1.000 probes per arrival)
+    Worst rejection:  1 probe, as for 0x000
+
+    name              id  slot  probes  limit  frequency  cost
+    BrakePressure  0x0A0     2       1      1        200   200
+    Door           0x470     0       1      6          2     2
+
+    """
+  with_tool(() => {
+    write_file("in.csv", list)
+    expect run_command("in.csv") == CommandResult { stdout }
+  })
+}
+
+test "the traffic's columns may be lined up with tabs, while tabs separate the list's"
+    with scenarios {
+  stdout = """
+    Table:            6 messages in 8 slots
+    Seed:             24 (tried seeds 23 to 26)
+    Weighted cost:    373.4 (1.012 probes per arrival)
+    Other traffic:    2 identifiers, 0 skipped
+    Rejection cost:   220 (2.000 probes per arrival)
+    Total cost:       593.4
+    Worst rejection:  3 probes, as for 0x000
+
+    name         id  slot  probes  limit  frequency  cost
+    Brake     0x0A0     3       1      1        200   200
+    Steering  0x0C2     6       1      2        100   100
+    Wheels    0x1A0     2       1      3         47    47
+    Gear      0x2C0     7       1      4         19    19
+    Door      0x470     5       3      5        2.3   6.9
+    Odometer  0x520     1       1      5        0.5   0.5
+
+    """
+  with_bus(() => {
+    write_file("list.csv", six_messages.replace(",", "\t"))
+    write_file("bus.csv", "id\t\t,\tfrequency\n0x120\t\t,\t100\n0x98FEF200\t,\t10\n")
+    expect run_command("{four_seeds} --others bus.csv") == CommandResult { stdout }
+
+    write_file("bus.csv", "id\t;\tfrequency\n0x0B4\t;\t100\n0x120\t\t;\t12.500\n")
+    expect_refusal("{four_seeds} --others bus.csv", "bus.csv: line 3: {thousands_advice}")
+  })
+}
