@@ -1,3 +1,5 @@
+import random
+
 const header = "name,id,frequency,max_probes\n"
 
 test "reads each message, in order" {
@@ -186,6 +188,39 @@ test "a frequency that no whole number is written as is read alike with every se
       is_whole_number = frequency.replace(".", "").to_int() is some(number)
         and number.with_commas() == frequency.replace(".", ",")
       if not is_whole_number { expect weights_read(frequency, ";") == (weight, weight) }
+    }
+  }
+}
+
+// What the file is read as, or why it's refused, as a list and as the traffic.
+fn readings(file: Str) -> (Text, Text) {
+  ("{parse(file)}" catch e { "{e}" }, "{parse_traffic(file)}" catch e { "{e}" })
+}
+
+// The last five are each refused as one kind of file, or as both.
+const tables: List<Text> = [
+  "name,id,frequency,max_probes\nBrake,0x0A0,200,1\nDoor,0x470,2.5,6",
+  "note,Max_Probes,\"frequency\",ID,,name\n\"a\tb\",1,1.000,7,,A\nc d,2,3,\"8\",,B",
+  "name,id,frequency,max_probes\nBrake,0x0A0,200,1\nDoor,0470,2.5,6",
+  "name,id,frequency,max_probes\nBrake,0x0A0,200",
+  "name,id,frequency,max_probes,id\nBrake,0x0A0,200,1,0x0A1",
+  "name,id,frequency,\"Max probes\"\nBrake,0x0A0,200,1",
+  "id,frequency\n0x120,100\n0x98FEF200,10",
+]
+
+fn pad(edit rng: random.Rng, cell: Str) -> Text {
+  if cell.starts_with(`"`) { return cell }
+  paddings = ["", " ", "\t", "\t", "\t", "\t\t", " \t "]
+  "{paddings[rng.below(paddings.size)]}{cell}{paddings[rng.below(paddings.size)]}"
+}
+
+test "padding unquoted cells never changes what's read, or why a file is refused" (draw: u64) {
+  var rng = random.new(draw)
+  for plain in tables {
+    for separator in [",", ";", "|"] {
+      lines =
+        plain.lines().map(line => line.split(',').map(cell => pad(edit rng, cell)).join(separator))
+      expect readings(lines.join("\n")) == readings(plain.replace(",", separator))
     }
   }
 }
