@@ -17,6 +17,7 @@ None.
 11. The header compiles as C99 without warnings.
 12. In an accepted message list, every line after the headings that isn't empty becomes one message.
 13. Two headers that have the same prefix and differ in any way don't compile in one C file.
+14. Padding unquoted cells with tabs or spaces, between commas, semicolons or bars, never changes the answer.
 
 ## Other rules
 - One probe is one slot read, including the empty slot that ends a rejection. Any 32-bit identifier may arrive, so the worst rejection is taken over all of them.
@@ -30,7 +31,7 @@ None.
 - `--short-ids` narrows only what's stored. The lookup still takes and compares all 32 bits, so `--others` may have identifiers above 0xFFFF. A message list that has one is refused whether or not a header was asked for, and the refusal names the first.
 - The header's "To repeat it" options include `--short-ids` if it was given, before any `--max-rejection N`, which comes last.
 - A run that finds no table leaves an existing header as it was. The header is written before the report is printed. A run that's killed as it saves may leave a hidden file beside the header, which the next save removes.
-- The CSV's columns may come in any order and any case, and others are ignored, even if their headings repeat. Cells are trimmed, and may be separated by commas, semicolons, tabs or bars.
+- The CSV's columns may come in any order and any case, and others are ignored, even if their headings repeat. Cells are trimmed, but a quoted one can't have padding outside its quotes. If several of commas, semicolons and bars give the headings, the separator is the first of those that gives each just once. If each of them repeats one, the file is refused, and tabs aren't tried.
 - The CSV may be in UTF-8 or an 8-bit encoding such as Windows-1252, but not in UTF-16. Every row needs as many cells as the headings. Empty lines are skipped, but a row of empty cells is refused, and so is a line of just spaces or tabs. In a message list's quoted cell, a CR alone counts as a line break.
 - An empty list, a repeated name and a repeated identifier are refused. So is an identifier such as `080`, which is probably hexadecimal without its `0x`.
 - A frequency that needs more than three decimal places is refused, and not rounded. Frequencies may add up to 1,000,000,000, which with the largest table size keeps costs exact in 64 bits.

@@ -189,9 +189,17 @@ test "an ignored column's commas don't hide that the separator is a semicolon" w
   with_tool(() => expect_read_as(list, only_door))
 }
 
-test "ignored columns' semicolons don't hide that the separator is a tab" with scenarios {
-  list = "name\t;\tid\t;\tfrequency\t;\tmax_probes\nDoor\ta\t0x470\tb\t2\tc\t6\n"
-  with_tool(() => expect_read_as(list, only_door))
+test "ignored columns' semicolons only hide that the separator is a tab if they give the headings"
+    with scenarios {
+  row = "Door\ta\t0x470\tb\t2\tc\t6\n"
+  with_tool(() => {
+    expect_read_as("name\t;\tid\tunit\tfrequency\t;name;\tmax_probes\n{row}", only_door)
+    write_file("in.csv", "name\t;\tid\t;\tfrequency\t;\tmax_probes\n{row}")
+    expect_refusal(
+      "in.csv",
+      "in.csv: a row has a different number of cells than the header, on line 2",
+    )
+  })
 }
 
 // A cell of arbitrary bytes, which is quoted only if it has to be, as a spreadsheet writes it.

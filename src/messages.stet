@@ -134,26 +134,36 @@ fn next_row(edit reader: csv.Reader, layout: Layout) -> Bool {
   true
 }
 
-// The tab comes first, since trimming the headings would hide it from the others.
-const separators: List<csv.Separator> = ['\t', ',', ';', '|']
+// Around these, a tab is only padding.
+const marks: List<csv.Separator> = [',', ';', '|']
 
 // The separator is the one that gives the headings, since a guess can be misled by another column's
-// commas. If none does, the guess decides which of their complaints the user sees.
+// commas. If none does, the choice only decides which complaint the user sees.
 fn find_separator(text: Str, layout: Layout) -> csv.Separator {
-  for separator in separators {
-    var reader = csv.reader(text, separator)
-    _ = reader.next() catch _ { continue }
-    _ = find_columns(reader, layout) catch _ { continue }
-    return separator
-  }
-
-  csv.guess_separator(text)
+  fits = marks.map(mark => fit(text, mark, layout))
+  if (fits.find(:exact) else fits.find(:repeats_heading)) is some(at) { return marks[at] }
+  if fit(text, '\t', layout) is :exact | :repeats_heading { return '\t' }
+  if fits.find(:lacks_heading) is some(at) { marks[at] } else { csv.guess_separator(text) }
 }
+
+// How well the first row gives a layout's headings, when it's split at some separator.
+type Fit = exact | repeats_heading | lacks_heading | invalid_csv
+
+fn fit(text: Str, separator: csv.Separator, layout: Layout) -> Fit {
+  var reader = csv.reader(text, separator)
+  _ = reader.next() catch _ { return :invalid_csv }
+  headings = as_headings(reader.row)
+  counts = layout.headings.map(needed => headings.count(heading => heading == needed))
+  if counts.has(0) { return :lacks_heading }
+  if counts.all(count => count == 1) { :exact } else { :repeats_heading }
+}
+
+fn as_headings(cells: [Text]) -> List<Text> { cells.map(cell => cell.trim().lower_ascii()) }
 
 // csv.named_reader would refuse a repeated heading even among the columns that are ignored.
 fn find_columns(reader: csv.Reader, layout: Layout) -> Columns {
   line = reader.line
-  headings = reader.row.map(heading => heading.trim().lower_ascii())
+  headings = as_headings(reader.row)
   var positions = List<Size>()
   for heading in layout.headings {
     column = headings.find(heading) else fail BadLine { line, problem: layout.if_missing }

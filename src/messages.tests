@@ -224,3 +224,12 @@ test "padding unquoted cells never changes what's read, or why a file is refused
     }
   }
 }
+
+test "a repeated heading is refused, even if splitting at the padding would hide it" {
+  text = "id\t,\tfrequency\t,id\n1\t,\t5\t,2\n".replace(",", each(",", ";", "|"))
+  expect parse_traffic(text) fails csv.ParseError { line: 1, kind: :duplicate_column }
+}
+
+test "a separator that gives each heading once goes before one that repeats a heading" {
+  expect parse_traffic("id;frequency;a,id,frequency,id\n7;2;x\n") == [Frame { id: 7, weight: 2000 }]
+}
