@@ -215,7 +215,16 @@ fn draw_cell(edit rng: random.Rng, separator: Str) -> List<u8> {
   concat([`"`, cell.replace(`"`, `""`), `"`])
 }
 
-// The file's rows, with drawn columns among its own.
+// Whether a comma, a semicolon or a bar also gives the headings of this tab-separated line. None
+// does if it has a quoted cell, since a tab is then beside the quote.
+fn reads_both_ways(line: [u8], needed: Str) -> Bool {
+  not line.has('"') and ",;|".bytes.any(mark => {
+    needed.split(',').all(heading => line.split(mark).any(cell => cell.trim() == heading.bytes))
+  })
+}
+
+// The file's rows, with drawn columns among its own. Tab-separated headings that can be read both
+// ways are drawn again, since they get the file refused.
 fn with_other_columns(edit rng: random.Rng, file: Str, separator: Str) -> List<List<u8>> {
   var lines = file.lines().map(line => line.split(',').map(cell => concat([cell])))
   for _ in 0..=rng.below(2) {
@@ -226,7 +235,12 @@ fn with_other_columns(edit rng: random.Rng, file: Str, separator: Str) -> List<L
     }
   }
 
-  lines.map(line => line.join(separator))
+  rows = lines.map(line => line.join(separator))
+  if separator == "\t" and reads_both_ways(rows[0], file.lines()[0]) {
+    return with_other_columns(edit rng, file, separator)
+  }
+
+  rows
 }
 
 const line_break_advice = "a cell has a line break between its quotes, which could hide a message"
@@ -255,6 +269,16 @@ test "the traffic's other columns make no difference, whatever they hold" (draw:
     stdout = run_command("in.csv --seeds 4 --others bus.csv").stdout
     write_file("bus.csv", rows.join("\n"))
     expect run_command("in.csv --seeds 4 --others bus.csv") == CommandResult { stdout }
+  })
+}
+
+test "tab-separated traffic is refused if bars also give its headings" with scenarios {
+  with_tool(() => {
+    write_file("bus.csv", "id\t|  \t|  \tfrequency\n0x470\t\t\t2\n")
+    expect_refusal(
+      "in.csv --others bus.csv",
+      "bus.csv: a row has a different number of cells than the header, on line 2",
+    )
   })
 }
 
