@@ -15,8 +15,32 @@ const three_messages = """
   Door,0x470,2.5,2
   """
 
-fn with_tool(scene: fn()) {
-  scenarios.run(main, autostart: false, files: [("in.csv", three_messages)], scene)
+const six_messages = """
+  name,id,frequency,max_probes
+  Brake,0x0A0,200,1
+  Steering,0x0C2,100,2
+  Wheels,0x1A0,47,3
+  Gear,0x2C0,19,4
+  Door,0x470,2.3,5
+  Odometer,0x520,0.5,5
+  """
+
+const whole_bus = """
+  Name;ID;Frequency;Sender
+  Brake;0x0A0;150;ESP
+  Engine speed;0x0B4;100;ECM
+  Torque;0x120;100;ECM
+  Battery;0x2F1;50;BMS
+  Door;1136;2;BCM
+  Radio;0x5E0;0.25;HU
+  Fuel;0x98FEF200;10;ECM
+  """
+
+const four_seeds = "list.csv --slots 8 --first-seed 23 --seeds 4"
+
+// The machine starts with this list in list.csv, and with `whole_bus` in bus.csv.
+fn with_list(list: [u8], scene: fn()) {
+  scenarios.run(main, autostart: false, files: [("list.csv", list), ("bus.csv", whole_bus)], scene)
 }
 
 test "an urgent message goes before a frequent one, and the report gives the costs" with scenarios {
@@ -32,17 +56,16 @@ test "an urgent message goes before a frequent one, and the report gives the cos
     Door   0x470     1       1      2        2.5   2.5
 
     """
-  with_tool(() => {
-    expect run_command("in.csv --slots 3 --seeds 4") == CommandResult { stdout }
+  with_list(three_messages, () => {
+    expect run_command("list.csv --slots 3 --seeds 4") == CommandResult { stdout }
   })
 }
 
 const chassis: [u8] = embed "../examples/chassis.csv"
 
 test "by default, the README's example gets the best of a thousand seeds" with scenarios {
-  with_tool(() => {
-    write_file("in.csv", chassis)
-    expect run_command("in.csv --slots 16").stdout
+  with_list(chassis, () => {
+    expect run_command("list.csv --slots 16").stdout
       .contains("358 (tried seeds 0 to 999)\nWeighted cost:    609.6 (1.010 probes per arrival)\n")
   })
 }
@@ -60,10 +83,10 @@ test "a failure names a group and its slots" with scenarios {
     Try more --seeds, more --slots, or higher limits for these messages.
 
     """
-  with_tool(() => {
-    expect run_command("in.csv --slots 3 --seeds 1 --first-seed 2")
+  with_list(three_messages, () => {
+    expect run_command("list.csv --slots 3 --seeds 1 --first-seed 2")
       == CommandResult { exit_code: 1, stderr }
-    expect run_command("in.csv --slots 2") == CommandResult {
+    expect run_command("list.csv --slots 2") == CommandResult {
       exit_code: 1,
       stderr: "All 3 messages compete for 2 slots, whatever the seed. Try more --slots.\n",
     }
@@ -74,7 +97,7 @@ fn write_list(messages: [Message]) {
   lines = messages.map(
     message => "{message.name},{message.id},{Rate.units(message.weight)},{message.limit}\n"
   )
-  write_file("in.csv", "name,id,frequency,max_probes\n{lines.join("")}")
+  write_file("list.csv", "name,id,frequency,max_probes\n{lines.join("")}")
 }
 
 // The words of each line of a report's table, below its heading.
@@ -100,12 +123,12 @@ fn printed_group(failure: Str, messages: [Message], hashing: Hashing) -> List<Me
 }
 
 test "a printed group, whatever its size, has fewer slots than members" with scenarios {
-  with_tool(() => {
+  with_list(three_messages, () => {
     var largest = 0
     for seed in 0..12 {
       messages = draw_messages(u64(seed), 30, [1, 2, 2, 2, 2, 2, 2, 3])
       write_list(messages)
-      outcome = run_command("in.csv --slots 31 --seeds 1 --first-seed {seed}")
+      outcome = run_command("list.csv --slots 31 --seeds 1 --first-seed {seed}")
       expect outcome.exit_code == 1
       group = printed_group(outcome.stderr, messages, Hashing { size: 31, seed: u32(seed) })
       largest = max(largest, group.size)
@@ -117,9 +140,9 @@ test "a printed group, whatever its size, has fewer slots than members" with sce
 
 test "a printed group shows every slot within a high limit" with scenarios {
   messages = draw_messages(1, 127, [3, 4, 4, 4, 5, 12])
-  with_tool(() => {
+  with_list(three_messages, () => {
     write_list(messages)
-    outcome = run_command("in.csv --slots 127 --seeds 1 --first-seed 1")
+    outcome = run_command("list.csv --slots 127 --seeds 1 --first-seed 1")
     expect outcome.exit_code == 1
     expect printed_group(outcome.stderr, messages, Hashing { size: 127, seed: 1 })
       .any(message => message.limit == 12)
@@ -127,22 +150,21 @@ test "a printed group shows every slot within a high limit" with scenarios {
 }
 
 test "messages that never arrive have no mean cost" with scenarios {
-  with_tool(() => {
-    write_file("in.csv", "name,id,frequency,max_probes\nCrash,0,0,1")
-    expect run_command("in.csv").stdout
+  with_list("name,id,frequency,max_probes\nCrash,0,0,1", () => {
+    expect run_command("list.csv").stdout
       .contains("cost:    0\nWorst rejection:  1 probe, as for 0x001\n")
   })
 }
 
 test "the mean is rounded to the nearest thousandth, and a half goes up" with scenarios {
-  with_tool(() => {
+  with_list(three_messages, () => {
     // Only Wheel takes a second probe, so the mean is 1 + 1 / (frequency + 1).
     for (frequency, mean) in [(1999, "1.001"), (2000, "1.000")] {
       write_file(
-        "in.csv",
+        "list.csv",
         "name,id,frequency,max_probes\nBrake,0xA0,{frequency},1\nWheel,0x1A0,1,2",
       )
-      expect run_command("in.csv --slots 3 --seeds 1 --first-seed 3").stdout
+      expect run_command("list.csv --slots 3 --seeds 1 --first-seed 3").stdout
         .contains("cost:    {frequency + 2} ({mean} probes per arrival)\n")
     }
   })
@@ -153,32 +175,32 @@ fn expect_refusal(command: Str, message: Str) {
 }
 
 test "bad input is refused" with scenarios {
-  with_tool(() => {
+  with_list(three_messages, () => {
     expect_refusal("x", `"x": no such file or folder`)
-    write_file("in.csv", "{three_messages}\nHorn,160,1,1")
-    expect_refusal("in.csv", "in.csv: line 5: an earlier message has the same id")
+    write_file("list.csv", "{three_messages}\nHorn,160,1,1")
+    expect_refusal("list.csv", "list.csv: line 5: an earlier message has the same id")
   })
 }
 
 // Expects the list to get the same report as `plain` does.
 fn expect_read_as(list: [u8], plain: Str) {
-  write_file("in.csv", plain)
-  stdout = run_command("in.csv --seeds 4").stdout
-  write_file("in.csv", list)
-  expect run_command("in.csv --seeds 4") == CommandResult { stdout }
+  write_file("list.csv", plain)
+  stdout = run_command("list.csv --seeds 4").stdout
+  write_file("list.csv", list)
+  expect run_command("list.csv --seeds 4") == CommandResult { stdout }
 }
 
 const only_door = "name,id,frequency,max_probes\nDoor,0x470,2,6\n"
 
 test "ignored columns may share a heading" with scenarios {
   list = "name,Comment,id,comment,frequency,unit,max_probes,unit\nDoor,a,0x470,b,2,Hz,6,slots\n"
-  with_tool(() => expect_read_as(list, only_door))
+  with_list(three_messages, () => expect_read_as(list, only_door))
 }
 
 test "an ignored column may be in Windows-1252" with scenarios {
   u_umlaut: [u8] = [0xfc]
   list = concat(["name;id;frequency;max_probes;Kommentar\r\nDoor;0x470;2;6;T", u_umlaut, "r\r\n"])
-  with_tool(() => expect_read_as(list, only_door))
+  with_list(three_messages, () => expect_read_as(list, only_door))
 }
 
 test "an ignored column's commas don't hide that the separator is a semicolon" with scenarios {
@@ -186,18 +208,18 @@ test "an ignored column's commas don't hide that the separator is a semicolon" w
     name;id;frequency;max_probes;Receivers (ABS, BCM, ECM, EPS, ESP, TCU)
     Door;0x470;2;6;BCM, ECM
     """
-  with_tool(() => expect_read_as(list, only_door))
+  with_list(three_messages, () => expect_read_as(list, only_door))
 }
 
 test "ignored columns' semicolons only hide that the separator is a tab if they give the headings"
     with scenarios {
   row = "Door\ta\t0x470\tb\t2\tc\t6\n"
-  with_tool(() => {
+  with_list(three_messages, () => {
     expect_read_as("name\t;\tid\tunit\tfrequency\t;name;\tmax_probes\n{row}", only_door)
-    write_file("in.csv", "name\t;\tid\t;\tfrequency\t;\tmax_probes\n{row}")
+    write_file("list.csv", "name\t;\tid\t;\tfrequency\t;\tmax_probes\n{row}")
     expect_refusal(
-      "in.csv",
-      "in.csv: a row has a different number of cells than the header, on line 2",
+      "list.csv",
+      "list.csv: a row has a different number of cells than the header, on line 2",
     )
   })
 }
@@ -249,12 +271,12 @@ test "a list's other columns make no difference, unless they hold a line break" 
     with scenarios {
   var rng = random.new(draw)
   rows = with_other_columns(edit rng, three_messages, [",", ";", "\t", "|"][rng.below(4)])
-  with_tool(() => {
+  with_list(three_messages, () => {
     unbroken = rows.map(row => row.replace("\r", " ").replace("\n", " "))
     expect_read_as(unbroken.join("\n"), three_messages)
     if rows.find_where(row => row.has('\r') or row.has('\n')) is some(at) {
-      write_file("in.csv", rows.join("\n"))
-      expect_refusal("in.csv", "in.csv: line {at + 1}: {line_break_advice}")
+      write_file("list.csv", rows.join("\n"))
+      expect_refusal("list.csv", "list.csv: line {at + 1}: {line_break_advice}")
     }
   })
 }
@@ -264,44 +286,44 @@ test "the traffic's other columns make no difference, whatever they hold" (draw:
   var rng = random.new(draw)
   bus = "id,frequency\n0x0B4,100\n0x470,2\n0x5E0,0.25"
   rows = with_other_columns(edit rng, bus, [",", ";", "\t", "|"][rng.below(4)])
-  with_tool(() => {
+  with_list(three_messages, () => {
     write_file("bus.csv", bus)
-    stdout = run_command("in.csv --seeds 4 --others bus.csv").stdout
+    stdout = run_command("list.csv --seeds 4 --others bus.csv").stdout
     write_file("bus.csv", rows.join("\n"))
-    expect run_command("in.csv --seeds 4 --others bus.csv") == CommandResult { stdout }
+    expect run_command("list.csv --seeds 4 --others bus.csv") == CommandResult { stdout }
   })
 }
 
 test "tab-separated traffic is refused if bars also give its headings" with scenarios {
-  with_tool(() => {
+  with_list(three_messages, () => {
     write_file("bus.csv", "id\t|  \t|  \tfrequency\n0x470\t\t\t2\n")
     expect_refusal(
-      "in.csv --others bus.csv",
+      "list.csv --others bus.csv",
       "bus.csv: a row has a different number of cells than the header, on line 2",
     )
   })
 }
 
 test "bad options are refused" with scenarios {
-  with_tool(() => {
+  with_list(three_messages, () => {
     for size in [0, 12, 2_097_152] {
       expect_refusal(
-        "in.csv --slots {size}",
+        "list.csv --slots {size}",
         "--slots: must be a power of two or a prime, up to 1048576 (see --help)",
       )
     }
 
-    expect_refusal("in.csv --seeds 0", "--seeds must be 1 to 4294967296 (see --help)")
+    expect_refusal("list.csv --seeds 0", "--seeds must be 1 to 4294967296 (see --help)")
     expect_refusal(
-      "in.csv --first-seed 4294967295 --seeds 2",
+      "list.csv --first-seed 4294967295 --seeds 2",
       "--first-seed and --seeds go past the last seed, 4294967295 (see --help)",
     )
   })
 }
 
 test "a reader that goes away ends the tool with 141" with scenarios {
-  with_tool(() => {
-    process = start_command("in.csv")
+  with_list(three_messages, () => {
+    process = start_command("list.csv")
     process.close_output()
     expect process.wait_for_exit(1m) == 141
   })
@@ -312,19 +334,19 @@ const three_messages_header: [u8] = embed "golden/three_messages.h"
 // This notices a change to the C on a machine that can't compile it. Before you replace the file,
 // run test/c_lookup.py on one that can.
 test "the header is the one that's known to work" with scenarios {
-  with_tool(() => {
-    expect run_command("in.csv -o t.h --slots 5 --first-seed 1 --seeds 1").exit_code == 0
+  with_list(three_messages, () => {
+    expect run_command("list.csv -o t.h --slots 5 --first-seed 1 --seeds 1").exit_code == 0
     expect read_file("t.h") == three_messages_header.utf8_lossy()
   })
 }
 
 test "the header's own options repeat it" with scenarios {
-  with_tool(() => {
-    expect run_command("in.csv -o a.h --slots 3 --prefix can0").exit_code == 0
+  with_list(three_messages, () => {
+    expect run_command("list.csv -o a.h --slots 3 --prefix can0").exit_code == 0
     header = read_file("a.h") else panic("it was written")
     options = "--slots 3 --first-seed 4 --seeds 1 --prefix can0"
     expect header.contains(options) and header.contains("#define can0_ROW_Door 2\n")
-    expect run_command("in.csv --out b.h {options}").exit_code == 0
+    expect run_command("list.csv --out b.h {options}").exit_code == 0
     expect read_file("b.h") == header
   })
 }
@@ -336,65 +358,36 @@ fn without_fingerprint(header: Str) -> Text {
 }
 
 test "a prefix changes every name in the header, and nothing else" with scenarios {
-  with_tool(() => {
-    expect run_command("in.csv -o a.h --seeds 4").exit_code == 0
-    expect run_command("in.csv -o b.h --seeds 4 --prefix can0").exit_code == 0
+  with_list(three_messages, () => {
+    expect run_command("list.csv -o a.h --seeds 4").exit_code == 0
+    expect run_command("list.csv -o b.h --seeds 4 --prefix can0").exit_code == 0
     expect read_file("b.h").map(header => without_fingerprint(header))
       == read_file("a.h").map(header => without_fingerprint(header).replace("msg", "can0"))
   })
 }
 
 test "a run that fails changes no file" with scenarios {
-  with_tool(() => {
+  with_list(three_messages, () => {
     write_file("t.h", "old")
-    expect run_command("in.csv -o t.h --slots 3 --seeds 3").exit_code == 1
-    expect run_command("in.csv -o t.h --prefix 2nd").exit_code == 2
-    expect run_command("in.csv -o missing/t.h").exit_code == 3
-    expect_refusal("in.csv -o ./in.csv", "--out would overwrite the message list")
-    expect read_file("t.h") == "old" and read_file("in.csv") == three_messages
+    expect run_command("list.csv -o t.h --slots 3 --seeds 3").exit_code == 1
+    expect run_command("list.csv -o t.h --prefix 2nd").exit_code == 2
+    expect run_command("list.csv -o missing/t.h").exit_code == 3
+    expect_refusal("list.csv -o ./list.csv", "--out would overwrite the message list")
+    expect read_file("t.h") == "old" and read_file("list.csv") == three_messages
   })
 }
 
 test "whatever fails, the header is the old one or the new one" with scenarios {
-  with_tool(() => {
+  with_list(three_messages, () => {
     write_file("t.h", "old")
-    check_all_or_nothing("in.csv -o t.h --slots 3 --seeds 4")
+    check_all_or_nothing("list.csv -o t.h --slots 3 --seeds 4")
   })
 }
 
 test "two runs that write one header act as if one ran after the other" with scenarios {
-  with_tool(() => check_concurrent("in.csv -o t.h --slots 3 --seeds 4", "in.csv -o t.h --seeds 4"))
-}
-
-const six_messages = """
-  name,id,frequency,max_probes
-  Brake,0x0A0,200,1
-  Steering,0x0C2,100,2
-  Wheels,0x1A0,47,3
-  Gear,0x2C0,19,4
-  Door,0x470,2.3,5
-  Odometer,0x520,0.5,5
-  """
-
-const whole_bus = """
-  Name;ID;Frequency;Sender
-  Brake;0x0A0;150;ESP
-  Engine speed;0x0B4;100;ECM
-  Torque;0x120;100;ECM
-  Battery;0x2F1;50;BMS
-  Door;1136;2;BCM
-  Radio;0x5E0;0.25;HU
-  Fuel;0x98FEF200;10;ECM
-  """
-
-const four_seeds = "list.csv --slots 8 --first-seed 23 --seeds 4"
-
-fn with_bus(scene: fn()) {
-  scenarios.run(
-    main,
-    autostart: false,
-    files: [("list.csv", six_messages), ("bus.csv", whole_bus)],
-    scene,
+  with_list(
+    three_messages,
+    () => check_concurrent("list.csv -o t.h --slots 3 --seeds 4", "list.csv -o t.h --seeds 4"),
   )
 }
 
@@ -417,13 +410,13 @@ test "the seed with the lowest total wins, and the report gives the rejection co
     Odometer  0x520     3       1      5        0.5   0.5
 
     """
-  with_bus(() => {
+  with_list(six_messages, () => {
     expect run_command("{four_seeds} --others bus.csv") == CommandResult { stdout }
   })
 }
 
 test "traffic that costs nothing only adds its lines to the report" with scenarios {
-  with_bus(() => {
+  with_list(six_messages, () => {
     plain = run_command(four_seeds).stdout
     for (bus, count) in [
       ("id,frequency\n", "0 identifiers, 0 skipped"),
@@ -440,7 +433,7 @@ test "traffic that costs nothing only adds its lines to the report" with scenari
 
 test "bad traffic is refused by its file's name, even in a row that would be skipped"
     with scenarios {
-  with_bus(() => {
+  with_list(six_messages, () => {
     expect_refusal("{four_seeds} --others x.csv", `"x.csv": no such file or folder`)
     for (bus, problem) in [
       ("id,frequency\n0x120,100\n0x0B4,5\n288,1\n", "line 4: an earlier message has the same id"),
@@ -458,7 +451,7 @@ test "bad traffic is refused by its file's name, even in a row that would be ski
 }
 
 test "neither input is overwritten" with scenarios {
-  with_bus(() => {
+  with_list(six_messages, () => {
     command = "{four_seeds} --others bus.csv"
     expect_refusal("{command} -o ./bus.csv", "--out would overwrite the bus's traffic, bus.csv")
     expect_refusal("{command} -o ./list.csv", "--out would overwrite the message list")
@@ -483,7 +476,7 @@ test "a rejection limit lowers the higher limits, and needs no traffic" with sce
     Odometer  0x520     3       2      2        0.5     1
 
     """
-  with_bus(() => {
+  with_list(six_messages, () => {
     expect run_command("{four_seeds} --max-rejection 2") == CommandResult { stdout }
     expect run_command("list.csv --max-rejection 1").stdout
       .contains("\nRejection limit:  1 probe\nWorst rejection:  1 probe, ")
@@ -510,7 +503,7 @@ test "a rejection limit that lowers nothing is still reported" with scenarios {
     Odometer  0x520     4       4      5        0.5     2
 
     """
-  with_bus(() => {
+  with_list(six_messages, () => {
     write_file("bus.csv", "id,frequency\n")
     expect run_command("{four_seeds} --others bus.csv --max-rejection 9")
       == CommandResult { stdout }
@@ -529,16 +522,16 @@ test "a failure shows the limits in force, and suggests a higher one" with scena
     Try more --seeds, more --slots, a higher --max-rejection, or higher limits for these messages.
 
     """
-  with_bus(() => {
+  with_list(six_messages, () => {
     expect run_command("{four_seeds} --max-rejection 1") == CommandResult { exit_code: 1, stderr }
   })
 }
 
 test "a higher rejection limit isn't suggested where it can't help" with scenarios {
-  with_tool(() => {
-    // Only Horn's limit is lowered, and it isn't in the group.
-    write_file("in.csv", "name,id,frequency,max_probes\nA,1,1,1\nB,2,1,1\nC,3,1,1\nHorn,4,0,9\n")
-    for command in ["in.csv --slots 4 --seeds 1 --first-seed 1", "in.csv --slots 2"] {
+  // Only Horn's limit is lowered, and it isn't in the group.
+  list = "name,id,frequency,max_probes\nA,1,1,1\nB,2,1,1\nC,3,1,1\nHorn,4,0,9\n"
+  with_list(list, () => {
+    for command in ["list.csv --slots 4 --seeds 1 --first-seed 1", "list.csv --slots 2"] {
       plain = run_command(command)
       expect plain.exit_code == 1 and run_command("{command} --max-rejection 1") == plain
     }
@@ -546,16 +539,16 @@ test "a higher rejection limit isn't suggested where it can't help" with scenari
 }
 
 test "a rejection limit is a whole number from 1, or auto" with scenarios {
-  with_tool(() => {
+  with_list(three_messages, () => {
     for limit in ["0", "-1", "1.5", "none", "99999999999999999999"] {
       expect_refusal(
-        "in.csv --max-rejection {limit}",
+        "list.csv --max-rejection {limit}",
         "--max-rejection must be a whole number from 1, or auto (see --help)",
       )
     }
 
     expect_refusal(
-      "in.csv --max-rejection auto",
+      "list.csv --max-rejection auto",
       "--max-rejection auto needs --others (see --help)",
     )
   })
@@ -572,7 +565,7 @@ fn expect_repeatable(command: Str) -> Text {
 }
 
 test "the header's options end with the limit, and repeat it without the traffic" with scenarios {
-  with_bus(() => {
+  with_list(six_messages, () => {
     for (options, seed, ending) in [
       ("--others bus.csv", 25, ""),
       ("--max-rejection 2", 23, " --max-rejection 2"),
@@ -617,7 +610,7 @@ test "auto lists each limit, and chooses the one with the lowest total" with sce
     Odometer  0x520     0       2      2        0.5     1
 
     """
-  with_bus(() => {
+  with_list(six_messages, () => {
     expect run_command("{four_seeds} {auto}") == CommandResult { stdout }
   })
 }
@@ -632,7 +625,7 @@ fn expect_auto_gives(command: Str, limit_option: Str) {
 }
 
 test "auto gives what its limit would, and a tie goes to the lowest limit" with scenarios {
-  with_bus(() => {
+  with_list(six_messages, () => {
     expect_auto_gives(four_seeds, "--max-rejection 2")
 
     // Among this many seeds, some find every message at once, so every limit has the same total.
@@ -641,10 +634,7 @@ test "auto gives what its limit would, and a tie goes to the lowest limit" with 
 }
 
 test "auto may choose no limit" with scenarios {
-  with_bus(() => {
-    write_file("list.csv", three_messages)
-    expect_auto_gives("list.csv --slots 3 --seeds 4", "")
-  })
+  with_list(three_messages, () => { expect_auto_gives("list.csv --slots 3 --seeds 4", "") })
 }
 
 test "if auto chooses no limit, the summary has no line for it" with scenarios {
@@ -672,16 +662,14 @@ test "if auto chooses no limit, the summary has no line for it" with scenarios {
     Odometer  0x520     4       4      4        0.5     2
 
     """
-  with_bus(() => {
-    write_file("list.csv", six_messages.replace(",5", ",4"))
+  with_list(six_messages.replace(",5", ",4"), () => {
     write_file("bus.csv", "id,frequency\n0x5E0,0.25\n")
     expect run_command("{four_seeds} {auto}") == CommandResult { stdout }
   })
 }
 
 test "if no limit has a table, auto fails as it would with none" with scenarios {
-  with_bus(() => {
-    write_file("list.csv", three_messages)
+  with_list(three_messages, () => {
     for command in ["list.csv --slots 3 --seeds 3", "list.csv --slots 2"] {
       plain = run_command(command)
       expect plain.exit_code == 1 and run_command("{command} {auto} -o t.h") == plain
@@ -695,29 +683,29 @@ test "--short-ids changes only the header's identifiers, and how to repeat it" w
     .replace("--prefix msg", "--prefix msg --short-ids")
     .replace("uint32_t msg_ids", "uint16_t msg_ids")
     .replace("    0x0000", "    0x")
-  with_tool(() => {
-    expect run_command("in.csv -o t.h --slots 5 --first-seed 1 --seeds 1 --short-ids").exit_code
+  with_list(three_messages, () => {
+    expect run_command("list.csv -o t.h --slots 5 --first-seed 1 --seeds 1 --short-ids").exit_code
       == 0
     expect read_file("t.h").map(written => without_fingerprint(written)) == header
   })
 }
 
 test "--short-ids refuses a listed identifier that needs more than 16 bits" with scenarios {
-  with_tool(() => {
+  with_list(three_messages, () => {
     write_file("t.h", "old")
     for id in ["0x10000", "0x800000A0", "0xFFFFFFFF"] {
-      write_file("in.csv", "{three_messages}\nFits,0xFFFF,1,4\nFuel,{id},0,4\nLater,0x20000,1,4")
-      refusal = "in.csv: Fuel has the id {id}, but --short-ids allows at most 0xFFFF"
-      expect_refusal("in.csv --seeds 4 --short-ids", refusal)
-      expect_refusal("in.csv --seeds 4 --short-ids -o t.h", refusal)
+      write_file("list.csv", "{three_messages}\nFits,0xFFFF,1,4\nFuel,{id},0,4\nLater,0x20000,1,4")
+      refusal = "list.csv: Fuel has the id {id}, but --short-ids allows at most 0xFFFF"
+      expect_refusal("list.csv --seeds 4 --short-ids", refusal)
+      expect_refusal("list.csv --seeds 4 --short-ids -o t.h", refusal)
       expect read_file("t.h") == "old"
-      expect run_command("in.csv --seeds 4").exit_code == 0
+      expect run_command("list.csv --seeds 4").exit_code == 0
     }
   })
 }
 
 test "--short-ids doesn't change the failure when there's no table" with scenarios {
-  with_bus(() => {
+  with_list(six_messages, () => {
     for list in [six_messages, "{six_messages}\nFuel,0x10000,1,1"] {
       write_file("list.csv", list)
       for command in ["{four_seeds} --max-rejection 1", "list.csv --slots 2"] {
@@ -745,7 +733,7 @@ test "--short-ids reports the table's memory, with or without a header" with sce
     Odometer  0x520     4       4      5        0.5     2
 
     """
-  with_bus(() => {
+  with_list(six_messages, () => {
     expect run_command("{four_seeds} -o table.h --short-ids") == CommandResult { stdout }
     expect run_command("{four_seeds} --short-ids") == CommandResult { stdout }
   })
@@ -764,9 +752,8 @@ test "--short-ids takes the lowest and the highest 16-bit identifiers" with scen
     Highest  0xFFFF   322       1      1        2.5   2.5
 
     """
-  with_tool(() => {
-    write_file("in.csv", "name,id,frequency,max_probes\nLowest,0x000,10,1\nHighest,0xFFFF,2.5,1\n")
-    expect run_command("in.csv --slots 509 --seeds 3 -o table.h --short-ids")
+  with_list("name,id,frequency,max_probes\nLowest,0x000,10,1\nHighest,0xFFFF,2.5,1\n", () => {
+    expect run_command("list.csv --slots 509 --seeds 3 -o table.h --short-ids")
       == CommandResult { stdout }
   })
 }
@@ -780,7 +767,7 @@ fn expect_memory(command: Str, bytes: Str) {
 
 test "--short-ids has no effect on the plan, even if other traffic needs 32 bits" with scenarios {
   short_bus = "id,frequency\n0x0A0,150\n0x0B4,100\n0x120,100\n0x2F1,50\n0x5E0,0.25\n"
-  with_bus(() => {
+  with_list(six_messages, () => {
     expect_memory("list.csv --seeds 4", "24")
     expect_memory("{four_seeds} --max-rejection 2", "24")
     for bus in [short_bus, whole_bus] {
@@ -792,17 +779,17 @@ test "--short-ids has no effect on the plan, even if other traffic needs 32 bits
 }
 
 test "a row takes a second byte from 129 messages" with scenarios {
-  with_tool(() => {
+  with_list(three_messages, () => {
     for (count, bytes) in [(128, "24,576"), (129, "32,768")] {
       lines = List.filled_by(count, row => "M{row},{0x100 + row},1,1\n")
-      write_file("in.csv", "name,id,frequency,max_probes\n{lines.join("")}")
-      expect_memory("in.csv --slots 8192 --seeds 20", bytes)
+      write_file("list.csv", "name,id,frequency,max_probes\n{lines.join("")}")
+      expect_memory("list.csv --slots 8192 --seeds 20", bytes)
     }
   })
 }
 
 test "a second --others is refused, and the first one's file is kept" with scenarios {
-  with_bus(() => {
+  with_list(six_messages, () => {
     write_file("body.csv", "id,frequency\n0x5E0,0.25\n")
     expect_refusal(
       "{four_seeds} --others bus.csv --others body.csv -o bus.csv",
@@ -813,7 +800,7 @@ test "a second --others is refused, and the first one's file is kept" with scena
 }
 
 test "a second --short-ids is ignored" with scenarios {
-  with_bus(() => {
+  with_list(six_messages, () => {
     stdout = run_command("{four_seeds} --short-ids").stdout
     expect run_command("{four_seeds} --short-ids --short-ids") == CommandResult { stdout }
   })
@@ -832,7 +819,7 @@ const valued_options: List<(List<Text>, List<Text>)> = [
 
 test "no option's value is dropped: each that --help lists is refused if it's given twice"
     with scenarios {
-  with_bus(() => {
+  with_list(six_messages, () => {
     listed = run_command("--help").stdout.words().filter(word => word.starts_with("--"))
     expect listed.join(" ")
       == "{valued_options.map(((names, _)) => names[names.size - 1]).join(" ")} --short-ids --help"
@@ -858,7 +845,7 @@ type Roles = List<(Role, Bool)> where it.size <= 4
 
 test "no command line gets a file overwritten that it names as an input" (roles: Roles)
     with scenarios {
-  with_bus(() => {
+  with_list(six_messages, () => {
     // Either of these files will do as the list or as the traffic.
     for file in ["a.csv", "b.csv"] { write_file(file, six_messages) }
     var command = "list.csv --seeds 4", inputs: List<Text> = ["list.csv"]
@@ -886,9 +873,8 @@ test "two ditto marks, which would drop a message, are refused" with scenarios {
     C,3,1,4,"
     D,4,1,4,x
     """
-  with_tool(() => {
-    write_file("in.csv", list)
-    expect_refusal("in.csv -o t.h", "in.csv: line 3: {line_break_advice}")
+  with_list(list, () => {
+    expect_refusal("list.csv -o t.h", "list.csv: line 3: {line_break_advice}")
     expect read_file("t.h") is none
   })
 }
@@ -896,9 +882,8 @@ test "two ditto marks, which would drop a message, are refused" with scenarios {
 const thousands_advice = "a frequency such as 1.000 is unclear between semicolons, so write 1000 for a thousand or 1.0000 for one"
 
 test "between semicolons, a frequency of 1.000 is refused" with scenarios {
-  with_tool(() => {
-    write_file("in.csv", "name;id;frequency;max_probes\nBrake;0x0A0;1.000;4\nDoor;0x470;20;4\n")
-    expect_refusal("in.csv -o t.h", "in.csv: line 2: {thousands_advice}")
+  with_list("name;id;frequency;max_probes\nBrake;0x0A0;1.000;4\nDoor;0x470;20;4\n", () => {
+    expect_refusal("list.csv -o t.h", "list.csv: line 2: {thousands_advice}")
     expect read_file("t.h") is none
   })
 }
@@ -934,8 +919,7 @@ test "other frequencies are read between semicolons, and so is 1.000 between com
     Odometer  0x520     1       1      4      0.125     0.125
 
     """
-  with_bus(() => {
-    write_file("list.csv", list)
+  with_list(list, () => {
     write_file("bus.csv", bus)
     expect run_command("{four_seeds} --others bus.csv") == CommandResult { stdout }
   })
@@ -956,10 +940,7 @@ test "columns may be lined up with tabs" with scenarios {
     Door           0x470     0       1      6          2     2
 
     """
-  with_tool(() => {
-    write_file("in.csv", list)
-    expect run_command("in.csv") == CommandResult { stdout }
-  })
+  with_list(list, () => { expect run_command("list.csv") == CommandResult { stdout } })
 }
 
 test "the traffic's columns may be lined up with tabs, while tabs separate the list's"
@@ -982,8 +963,7 @@ test "the traffic's columns may be lined up with tabs, while tabs separate the l
     Odometer  0x520     1       1      5        0.5   0.5
 
     """
-  with_bus(() => {
-    write_file("list.csv", six_messages.replace(",", "\t"))
+  with_list(six_messages.replace(",", "\t"), () => {
     write_file("bus.csv", "id\t\t,\tfrequency\n0x120\t\t,\t100\n0x98FEF200\t,\t10\n")
     expect run_command("{four_seeds} --others bus.csv") == CommandResult { stdout }
 
