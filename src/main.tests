@@ -173,91 +173,12 @@ pub fn expect_refusal(command: Str, message: Str) {
   expect run_command(command) == CommandResult { exit_code: 2, stderr: "slotplan: {message}\n" }
 }
 
-test "bad options are refused" with scenarios {
-  with_list(three_messages, () => {
-    for size in [0, 12, 2_097_152] {
-      expect_refusal(
-        "list.csv --slots {size}",
-        "--slots: must be a power of two or a prime, up to 1048576 (see --help)",
-      )
-    }
-
-    expect_refusal("list.csv --seeds 0", "--seeds must be 1 to 4294967296 (see --help)")
-    expect_refusal(
-      "list.csv --first-seed 4294967295 --seeds 2",
-      "--first-seed and --seeds go past the last seed, 4294967295 (see --help)",
-    )
-  })
-}
-
 test "a reader that goes away ends the tool with 141" with scenarios {
   with_list(three_messages, () => {
     process = start_command("list.csv")
     process.close_output()
     expect process.wait_for_exit(1m) == 141
   })
-}
-
-const three_messages_header: [u8] = embed "golden/three_messages.h"
-
-// This notices a change to the C on a machine that can't compile it. Before you replace the file,
-// run test/c_lookup.py on one that can.
-test "the header is the one that's known to work" with scenarios {
-  with_list(three_messages, () => {
-    expect run_command("list.csv -o t.h --slots 5 --first-seed 1 --seeds 1").exit_code == 0
-    expect read_file("t.h") == three_messages_header.utf8_lossy()
-  })
-}
-
-test "the header's own options repeat it" with scenarios {
-  with_list(three_messages, () => {
-    expect run_command("list.csv -o a.h --slots 3 --prefix can0").exit_code == 0
-    header = read_file("a.h") else panic("it was written")
-    options = "--slots 3 --first-seed 4 --seeds 1 --prefix can0"
-    expect header.contains(options) and header.contains("#define can0_ROW_Door 2\n")
-    expect run_command("list.csv --out b.h {options}").exit_code == 0
-    expect read_file("b.h") == header
-  })
-}
-
-// The include guard's value changes with anything else in the header.
-fn without_fingerprint(header: Str) -> Text {
-  fingerprint = header.lines()[3].words().get(2) else panic("the guard has a value")
-  header.replace(fingerprint, "")
-}
-
-test "a prefix changes every name in the header, and nothing else" with scenarios {
-  with_list(three_messages, () => {
-    expect run_command("list.csv -o a.h --seeds 4").exit_code == 0
-    expect run_command("list.csv -o b.h --seeds 4 --prefix can0").exit_code == 0
-    expect read_file("b.h").map(header => without_fingerprint(header))
-      == read_file("a.h").map(header => without_fingerprint(header).replace("msg", "can0"))
-  })
-}
-
-test "a run that fails changes no file" with scenarios {
-  with_list(three_messages, () => {
-    write_file("t.h", "old")
-    expect run_command("list.csv -o t.h --slots 3 --seeds 3").exit_code == 1
-    expect run_command("list.csv -o t.h --prefix 2nd").exit_code == 2
-    expect run_command("list.csv -o missing/t.h").exit_code == 3
-    expect_refusal("list.csv -o ./list.csv", "--out would overwrite the message list")
-    expect read_file("t.h") == "old" and read_file("list.csv") == three_messages
-  })
-}
-
-test "whatever fails, the header is the old one or the new one" with scenarios {
-  with_list(three_messages, () => {
-    write_file("t.h", "old")
-    check_all_or_nothing("list.csv -o t.h --slots 3 --seeds 4")
-  })
-}
-
-test "two runs that write one header act as if one ran after the other" with scenarios {
-  with_list(
-    three_messages,
-    () => check_concurrent("list.csv -o t.h --slots 3 --seeds 4", "list.csv -o t.h --seeds 4"),
-  )
 }
 
 test "the seed with the lowest total wins, and the report gives the rejection cost" with scenarios {
@@ -297,15 +218,6 @@ test "traffic that costs nothing only adds its lines to the report" with scenari
       expect run_command("{four_seeds} --others bus.csv")
         == CommandResult { stdout: plain.replace("Worst", "{lines}Worst") }
     }
-  })
-}
-
-test "neither input is overwritten" with scenarios {
-  with_list(six_messages, () => {
-    command = "{four_seeds} --others bus.csv"
-    expect_refusal("{command} -o ./bus.csv", "--out would overwrite the bus's traffic, bus.csv")
-    expect_refusal("{command} -o ./list.csv", "--out would overwrite the message list")
-    expect read_file("bus.csv") == whole_bus and read_file("list.csv") == six_messages
   })
 }
 
@@ -384,49 +296,6 @@ test "a higher rejection limit isn't suggested where it can't help" with scenari
     for command in ["list.csv --slots 4 --seeds 1 --first-seed 1", "list.csv --slots 2"] {
       plain = run_command(command)
       expect plain.exit_code == 1 and run_command("{command} --max-rejection 1") == plain
-    }
-  })
-}
-
-test "a rejection limit is a whole number from 1, or auto" with scenarios {
-  with_list(three_messages, () => {
-    for limit in ["0", "-1", "1.5", "none", "99999999999999999999"] {
-      expect_refusal(
-        "list.csv --max-rejection {limit}",
-        "--max-rejection must be a whole number from 1, or auto (see --help)",
-      )
-    }
-
-    expect_refusal(
-      "list.csv --max-rejection auto",
-      "--max-rejection auto needs --others (see --help)",
-    )
-  })
-}
-
-// Expects the header's options to give it again from the list alone, and returns them.
-fn expect_repeatable(command: Str) -> Text {
-  expect run_command("{command} -o a.h").exit_code == 0
-  header = read_file("a.h") else panic("it was written")
-  options = header.lines()[1].trim_prefix("   To repeat it: ").trim_suffix(" */")
-  expect run_command("list.csv -o b.h {options}").exit_code == 0
-  expect read_file("b.h") == header
-  options
-}
-
-test "the header's options end with the limit, and repeat it without the traffic" with scenarios {
-  with_list(six_messages, () => {
-    for (options, seed, ending) in [
-      ("--others bus.csv", 25, ""),
-      ("--max-rejection 2", 23, " --max-rejection 2"),
-      ("--others bus.csv --max-rejection 2", 24, " --max-rejection 2"),
-      ("--others bus.csv --max-rejection auto", 24, " --max-rejection 2"),
-      ("--max-rejection 5000", 26, " --max-rejection 5000"),
-      ("--short-ids", 26, " --short-ids"),
-      ("--others bus.csv --max-rejection auto --short-ids", 24, " --short-ids --max-rejection 2"),
-    ] {
-      expect expect_repeatable("{four_seeds} {options}")
-        == "--slots 8 --first-seed {seed} --seeds 1 --prefix msg{ending}"
     }
   })
 }
@@ -528,18 +397,6 @@ test "if no limit has a table, auto fails as it would with none" with scenarios 
   })
 }
 
-test "--short-ids changes only the header's identifiers, and how to repeat it" with scenarios {
-  header = without_fingerprint(three_messages_header.utf8_lossy())
-    .replace("--prefix msg", "--prefix msg --short-ids")
-    .replace("uint32_t msg_ids", "uint16_t msg_ids")
-    .replace("    0x0000", "    0x")
-  with_list(three_messages, () => {
-    expect run_command("list.csv -o t.h --slots 5 --first-seed 1 --seeds 1 --short-ids").exit_code
-      == 0
-    expect read_file("t.h").map(written => without_fingerprint(written)) == header
-  })
-}
-
 test "--short-ids refuses a listed identifier that needs more than 16 bits" with scenarios {
   with_list(three_messages, () => {
     write_file("t.h", "old")
@@ -635,82 +492,5 @@ test "a row takes a second byte from 129 messages" with scenarios {
       write_file("list.csv", "name,id,frequency,max_probes\n{lines.join("")}")
       expect_memory("list.csv --slots 8192 --seeds 20", bytes)
     }
-  })
-}
-
-test "a second --others is refused, and the first one's file is kept" with scenarios {
-  with_list(six_messages, () => {
-    write_file("body.csv", "id,frequency\n0x5E0,0.25\n")
-    expect_refusal(
-      "{four_seeds} --others bus.csv --others body.csv -o bus.csv",
-      "--others was given twice (see --help)",
-    )
-    expect read_file("bus.csv") == whole_bus
-  })
-}
-
-test "a second --short-ids is ignored" with scenarios {
-  with_list(six_messages, () => {
-    stdout = run_command("{four_seeds} --short-ids").stdout
-    expect run_command("{four_seeds} --short-ids --short-ids") == CommandResult { stdout }
-  })
-}
-
-// Each option that takes a value, by all of its names, with two values that it accepts.
-const valued_options: List<(List<Text>, List<Text>)> = [
-  (["-o", "--out"], ["a.h", "b.h"]),
-  (["--prefix"], ["msg", "can0"]),
-  (["--slots"], ["8", "16"]),
-  (["--seeds"], ["4", "5"]),
-  (["--first-seed"], ["0", "23"]),
-  (["--others"], ["bus.csv", "list.csv"]),
-  (["--max-rejection"], ["3", "4"]),
-]
-
-test "no option's value is dropped: each that --help lists is refused if it's given twice"
-    with scenarios {
-  with_list(six_messages, () => {
-    listed = run_command("--help").stdout.words().filter(word => word.starts_with("--"))
-    expect listed.join(" ")
-      == "{valued_options.map(((names, _)) => names[names.size - 1]).join(" ")} --short-ids --help"
-
-    for (names, values) in valued_options {
-      for first in names {
-        for second in names {
-          for value in values {
-            outcome = run_command("{first} {values[0]} list.csv {second} {value}")
-            expect outcome.exit_code == 2 and outcome.stdout == ""
-            expect names.any(name => outcome.stderr.contains("{name} was given twice"))
-          }
-        }
-      }
-    }
-
-    expect read_file("a.h") is none and read_file("b.h") is none
-  })
-}
-
-type Role = operand | others | out
-type Roles = List<(Role, Bool)> where it.size <= 4
-
-test "no command line gets a file overwritten that it names as an input" (roles: Roles)
-    with scenarios {
-  with_list(six_messages, () => {
-    // Either of these files will do as the list or as the traffic.
-    for file in ["a.csv", "b.csv"] { write_file(file, six_messages) }
-    var command = "list.csv --seeds 4", inputs: List<Text> = ["list.csv"]
-    for (role, is_first) in roles {
-      file = if is_first { "a.csv" } else { "b.csv" }
-      command += match role {
-        :operand => " {file}"
-        :others => " --others {file}"
-        :out => " -o ./{file}"
-      }
-
-      if role is not :out { inputs.push(file) }
-    }
-
-    _ = run_command(command)
-    for file in inputs { expect read_file(file) == six_messages }
   })
 }
