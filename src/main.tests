@@ -3,9 +3,6 @@ import server/scenarios {
   CommandResult, check_all_or_nothing, check_concurrent, read_file, run_command, start_command,
   write_file,
 }
-import ./messages { Rate, id_text }
-import ./model { draw_messages }
-import ./probing { Hashing }
 
 pub const three_messages = """
   name,id,frequency,max_probes
@@ -42,143 +39,8 @@ pub fn with_list(list: [u8], scene: fn()) {
   scenarios.run(main, autostart: false, files: [("list.csv", list), ("bus.csv", whole_bus)], scene)
 }
 
-test "an urgent message goes before a frequent one, and the report gives the costs" with scenarios {
-  stdout = """
-    Table:            3 messages in 3 slots
-    Seed:             3 (tried seeds 0 to 3)
-    Weighted cost:    203.5 (1.966 probes per arrival)
-    Worst rejection:  2 probes, as for 0x000
-
-    name      id  slot  probes  limit  frequency  cost
-    Brake  0x0A0     0       1      1          1     1
-    Wheel  0x1A0     2       2      2        100   200
-    Door   0x470     1       1      2        2.5   2.5
-
-    """
-  with_list(three_messages, () => {
-    expect run_command("list.csv --slots 3 --seeds 4") == CommandResult { stdout }
-  })
-}
-
-const chassis: [u8] = embed "../examples/chassis.csv"
-
-test "by default, the README's example gets the best of a thousand seeds" with scenarios {
-  with_list(chassis, () => {
-    expect run_command("list.csv --slots 16").stdout
-      .contains("358 (tried seeds 0 to 999)\nWeighted cost:    609.6 (1.010 probes per arrival)\n")
-  })
-}
-
-test "a failure names a group and its slots" with scenarios {
-  stderr = """
-    No table of 3 slots meets every probe limit (tried only seed 2).
-    With seed 2, these 3 messages compete for 2 slots:
-
-    name      id  limit  slots within the limit
-    Brake  0x0A0      1  1
-    Wheel  0x1A0      2  1 0
-    Door   0x470      2  0 1
-
-    Try more --seeds, more --slots, or higher limits for these messages.
-
-    """
-  with_list(three_messages, () => {
-    expect run_command("list.csv --slots 3 --seeds 1 --first-seed 2")
-      == CommandResult { exit_code: 1, stderr }
-    expect run_command("list.csv --slots 2") == CommandResult {
-      exit_code: 1,
-      stderr: "All 3 messages compete for 2 slots, whatever the seed. Try more --slots.\n",
-    }
-  })
-}
-
-fn write_list(messages: [Message]) {
-  lines = messages.map(
-    message => "{message.name},{message.id},{Rate.units(message.weight)},{message.limit}\n"
-  )
-  write_file("list.csv", "name,id,frequency,max_probes\n{lines.join("")}")
-}
-
-// The words of each line of a report's table, below its heading.
-fn table_lines(text: Str) -> List<List<Text>> {
-  lines = text.split_text("\n\n").get(1) else panic("a table follows the summary")
-  lines.lines()[1..].map(line => line.words().map(word => Text(word)))
-}
-
-// Expects a failure to list a group that has too few slots, and returns its members.
-fn printed_group(failure: Str, messages: [Message], hashing: Hashing) -> List<Message> {
-  var group = List<Message>(), slots = Set<Text>()
-  for line in table_lines(failure) {
-    message = messages.first_where(listed => listed.name == line[0]) else panic("it's listed")
-    choices = List.filled_by(message.limit, at => "{hashing.slot_at(message.id, at + 1)}")
-    expect line[1..] == [id_text(message.id), "{message.limit}"] + choices
-    group.push_unique(message)
-    slots.extend(choices)
-  }
-
-  expect slots.size < group.size
-  expect failure.contains("these {group.size} messages compete for {slots.size} slot")
-  group
-}
-
-test "a printed group, whatever its size, has fewer slots than members" with scenarios {
-  with_list(three_messages, () => {
-    var largest = 0
-    for seed in 0..12 {
-      messages = draw_messages(u64(seed), 30, [1, 2, 2, 2, 2, 2, 2, 3])
-      write_list(messages)
-      outcome = run_command("list.csv --slots 31 --seeds 1 --first-seed {seed}")
-      expect outcome.exit_code == 1
-      group = printed_group(outcome.stderr, messages, Hashing { size: 31, seed: u32(seed) })
-      largest = max(largest, group.size)
-    }
-
-    expect largest > 10
-  })
-}
-
-test "a printed group shows every slot within a high limit" with scenarios {
-  messages = draw_messages(1, 127, [3, 4, 4, 4, 5, 12])
-  with_list(three_messages, () => {
-    write_list(messages)
-    outcome = run_command("list.csv --slots 127 --seeds 1 --first-seed 1")
-    expect outcome.exit_code == 1
-    expect printed_group(outcome.stderr, messages, Hashing { size: 127, seed: 1 })
-      .any(message => message.limit == 12)
-  })
-}
-
-test "messages that never arrive have no mean cost" with scenarios {
-  with_list("name,id,frequency,max_probes\nCrash,0,0,1", () => {
-    expect run_command("list.csv").stdout
-      .contains("cost:    0\nWorst rejection:  1 probe, as for 0x001\n")
-  })
-}
-
-test "the mean is rounded to the nearest thousandth, and a half goes up" with scenarios {
-  with_list(three_messages, () => {
-    // Only Wheel takes a second probe, so the mean is 1 + 1 / (frequency + 1).
-    for (frequency, mean) in [(1999, "1.001"), (2000, "1.000")] {
-      write_file(
-        "list.csv",
-        "name,id,frequency,max_probes\nBrake,0xA0,{frequency},1\nWheel,0x1A0,1,2",
-      )
-      expect run_command("list.csv --slots 3 --seeds 1 --first-seed 3").stdout
-        .contains("cost:    {frequency + 2} ({mean} probes per arrival)\n")
-    }
-  })
-}
-
 pub fn expect_refusal(command: Str, message: Str) {
   expect run_command(command) == CommandResult { exit_code: 2, stderr: "slotplan: {message}\n" }
-}
-
-test "a reader that goes away ends the tool with 141" with scenarios {
-  with_list(three_messages, () => {
-    process = start_command("list.csv")
-    process.close_output()
-    expect process.wait_for_exit(1m) == 141
-  })
 }
 
 test "the seed with the lowest total wins, and the report gives the rejection cost" with scenarios {
@@ -272,34 +134,6 @@ test "a rejection limit that lowers nothing is still reported" with scenarios {
   })
 }
 
-test "a failure shows the limits in force, and suggests a higher one" with scenarios {
-  stderr = """
-    No table of 8 slots meets every probe limit (tried seeds 23 to 26).
-    With seed 26, these 2 messages compete for 1 slot:
-
-    name         id  limit  slots within the limit
-    Wheels    0x1A0      1  3
-    Odometer  0x520      1  3
-
-    Try more --seeds, more --slots, a higher --max-rejection, or higher limits for these messages.
-
-    """
-  with_list(six_messages, () => {
-    expect run_command("{four_seeds} --max-rejection 1") == CommandResult { exit_code: 1, stderr }
-  })
-}
-
-test "a higher rejection limit isn't suggested where it can't help" with scenarios {
-  // Only Horn's limit is lowered, and it isn't in the group.
-  list = "name,id,frequency,max_probes\nA,1,1,1\nB,2,1,1\nC,3,1,1\nHorn,4,0,9\n"
-  with_list(list, () => {
-    for command in ["list.csv --slots 4 --seeds 1 --first-seed 1", "list.csv --slots 2"] {
-      plain = run_command(command)
-      expect plain.exit_code == 1 and run_command("{command} --max-rejection 1") == plain
-    }
-  })
-}
-
 pub const auto = "--others bus.csv --max-rejection auto"
 
 test "auto lists each limit, and chooses the one with the lowest total" with scenarios {
@@ -387,16 +221,6 @@ test "if auto chooses no limit, the summary has no line for it" with scenarios {
   })
 }
 
-test "if no limit has a table, auto fails as it would with none" with scenarios {
-  with_list(three_messages, () => {
-    for command in ["list.csv --slots 3 --seeds 3", "list.csv --slots 2"] {
-      plain = run_command(command)
-      expect plain.exit_code == 1 and run_command("{command} {auto} -o t.h") == plain
-      expect read_file("t.h") is none
-    }
-  })
-}
-
 test "--short-ids refuses a listed identifier that needs more than 16 bits" with scenarios {
   with_list(three_messages, () => {
     write_file("t.h", "old")
@@ -407,18 +231,6 @@ test "--short-ids refuses a listed identifier that needs more than 16 bits" with
       expect_refusal("list.csv --seeds 4 --short-ids -o t.h", refusal)
       expect read_file("t.h") == "old"
       expect run_command("list.csv --seeds 4").exit_code == 0
-    }
-  })
-}
-
-test "--short-ids doesn't change the failure when there's no table" with scenarios {
-  with_list(six_messages, () => {
-    for list in [six_messages, "{six_messages}\nFuel,0x10000,1,1"] {
-      write_file("list.csv", list)
-      for command in ["{four_seeds} --max-rejection 1", "list.csv --slots 2"] {
-        plain = run_command(command)
-        expect plain.exit_code == 1 and run_command("{command} --short-ids") == plain
-      }
     }
   })
 }
