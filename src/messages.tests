@@ -56,6 +56,11 @@ test "refuses a list in which it's unclear which cell is meant" {
   expect parse("{header}A,1,2,5,1\n") fails csv.ParseError { line: 2, kind: :wrong_cell_count }
 }
 
+test "if one heading is missing and another is repeated, the complaint is about the first needed" {
+  expect parse("name,name,id,frequency\n") fails csv.ParseError { line: 1, kind: :duplicate_column }
+  expect parse("id,id,frequency,max_probes\n") fails BadLine { line: 1, problem: :missing_column }
+}
+
 test "a missing column is reported on the line that has the headings" {
   text = "\n\n\"name\";\"id\";\"frequency\"\nA;1;1\n"
   expect parse(text) fails BadLine { line: 3, problem: :missing_column }
@@ -232,4 +237,8 @@ test "a repeated heading is refused, even if splitting at the padding would hide
 
 test "a separator that gives each heading once goes before one that repeats a heading" {
   expect parse_traffic("id;frequency;a,id,frequency,id\n7;2;x\n") == [Frame { id: 7, weight: 2000 }]
+}
+
+test "tabs go before a separator that lacks a heading, even if it repeats another" {
+  expect parse_traffic("id\tfrequency\t,id,id\n7\t2\tx\n") == [Frame { id: 7, weight: 2000 }]
 }

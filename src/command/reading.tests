@@ -17,6 +17,31 @@ fn expect_read_as(list: [u8], plain: Str) {
   expect run_command("list.csv --seeds 4") == CommandResult { stdout }
 }
 
+test "an export may have a byte-order mark, bars, and headings in any order" with scenarios {
+  list = "\u{feff}Max_Probes|Sender|ID|sender|Frequency|Name\r\n"
+    + "1|ACU|0X050|a|0.5|Crash\r\n\r\n"
+    + "2|ESP|416|b|100|Wheels\r\n"
+    + "3|ECM|0x98FEF200|c|10|Fuel\r\n"
+    + "5|BCM|0xFFFFFFFF|d|2.125|Last\r\n"
+  stdout = """
+    Table:            4 messages in 5 slots
+    Seed:             4294967294 (tried seeds 4294967294 to 4294967295)
+    Weighted cost:    114.75 (1.019 probes per arrival)
+    Worst rejection:  2 probes, as for 0x000
+
+    name            id  slot  probes  limit  frequency  cost
+    Crash        0x050     4       1      1        0.5   0.5
+    Wheels       0x1A0     2       1      2        100   100
+    Fuel    0x98FEF200     3       1      3         10    10
+    Last    0xFFFFFFFF     0       2      5      2.125  4.25
+
+    """
+  with_list(list, () => {
+    expect run_command("list.csv --slots 5 --first-seed 4294967294 --seeds 2")
+      == CommandResult { stdout }
+  })
+}
+
 test "bad input is refused" with scenarios {
   with_list(three_messages, () => {
     expect_refusal("x", `"x": no such file or folder`)
@@ -41,6 +66,22 @@ test "bad traffic is refused by its file's name, even in a row that would be ski
       write_file("bus.csv", bus)
       expect_refusal("{four_seeds} --others bus.csv", "bus.csv: {problem}")
     }
+  })
+}
+
+test "an id with a leading zero is refused, since it may have lost its 0x" with scenarios {
+  advice = "id must fit in 32 bits, and be hexadecimal with 0x or decimal with no leading zero"
+  list = "name,id,frequency,max_probes\nBrake,0x0A0,200,1\nDoor,080,2,6\n"
+  with_list(list, () => expect_refusal("list.csv", "list.csv: line 3: {advice}"))
+}
+
+test "a stray quote in an ignored column gets either file refused" with scenarios {
+  problem = "an unquoted cell contains a quote, on line 2 (put the whole cell in quotes, and double any quote inside it)"
+  with_list(three_messages, () => {
+    write_file("bus.csv", "id,frequency,note\n0x120,100,17\" wheel\n")
+    expect_refusal("list.csv --others bus.csv", "bus.csv: {problem}")
+    write_file("list.csv", "name,id,frequency,max_probes,note\nTire,0x120,100,1,17\" wheel\n")
+    expect_refusal("list.csv", "list.csv: {problem}")
   })
 }
 
@@ -168,6 +209,11 @@ test "ignored columns' semicolons only hide that the separator is a tab if they 
       "list.csv: a row has a different number of cells than the header, on line 2",
     )
   })
+}
+
+test "quoted headings with tabs around their semicolons are separated by the tabs" with scenarios {
+  list = "\"name\";\"id\";\"frequency\";\"max_probes\"\nDoor;0x470;2.000;6\n".replace(";", "\t;\t")
+  with_list(three_messages, () => expect_read_as(list, only_door))
 }
 
 test "tab-separated traffic is refused if bars also give its headings" with scenarios {

@@ -29,6 +29,22 @@ test "by default, the README's example gets the best of a thousand seeds" with s
   })
 }
 
+test "a table may have just one slot" with scenarios {
+  stdout = """
+    Table:            1 message in 1 slot
+    Seed:             0 (tried only seed 0)
+    Weighted cost:    0
+    Worst rejection:  1 probe, as for 0x001
+
+    name      id  slot  probes  limit  frequency  cost
+    Crash  0x000     0       1      1          0     0
+
+    """
+  with_list("name,id,frequency,max_probes\nCrash,0,0,1\n", () => {
+    expect run_command("list.csv --slots 1 --seeds 1") == CommandResult { stdout }
+  })
+}
+
 test "messages that never arrive have no mean cost" with scenarios {
   with_list("name,id,frequency,max_probes\nCrash,0,0,1", () => {
     expect run_command("list.csv").stdout

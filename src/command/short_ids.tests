@@ -18,6 +18,16 @@ test "--short-ids refuses a listed identifier that needs more than 16 bits" with
   })
 }
 
+test "a list that has no table isn't refused for its identifiers" with scenarios {
+  list = "name,id,frequency,max_probes\nFits,0xFFFF,1,4\nFuel,0x10000,1,4\nLater,0x20000,1,4\n"
+  refusal = "list.csv: Fuel has the id 0x10000, but --short-ids allows at most 0xFFFF"
+  stderr = "All 3 messages compete for 2 slots, whatever the seed. Try more --slots.\n"
+  with_list(list, () => {
+    expect_refusal("list.csv --short-ids", refusal)
+    expect run_command("list.csv --short-ids --slots 2") == CommandResult { exit_code: 1, stderr }
+  })
+}
+
 test "--short-ids takes the lowest and the highest 16-bit identifiers" with scenarios {
   stdout = """
     Table:            2 messages in 509 slots
@@ -77,6 +87,32 @@ test "--short-ids has no effect on the plan, even if other traffic needs 32 bits
       expect_memory("{four_seeds} --others bus.csv", "24")
       expect_memory("{four_seeds} {auto}", "24")
     }
+  })
+}
+
+test "a frame that differs from a message only above 16 bits is other traffic" with scenarios {
+  stdout = """
+    Table:            2 messages in 4 slots
+    Table memory:     12 bytes
+    Seed:             2 (tried seeds 0 to 7)
+    Weighted cost:    202 (1.000 probes per arrival)
+    Other traffic:    2 identifiers, 1 skipped
+    Rejection cost:   62.5 (1.000 probes per arrival)
+    Total cost:       264.5
+    Worst rejection:  1 probe, as for 0x000
+
+    max_rejection  seed  weighted  rejection  total
+    none              2       202       62.5  264.5
+
+    name      id  slot  probes  limit  frequency  cost
+    Brake  0x0A0     2       1      1        200   200
+    Door   0x470     0       1      1          2     2
+
+    """
+  with_list("name,id,frequency,max_probes\nBrake,0x0A0,200,1\nDoor,0x470,2,1\n", () => {
+    write_file("bus.csv", "id,frequency\n0x100A0,50\n0x0A0,200\n0x120,12.5\n")
+    expect run_command("list.csv --seeds 8 {auto} --short-ids --short-ids")
+      == CommandResult { stdout }
   })
 }
 
