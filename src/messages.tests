@@ -1,9 +1,9 @@
 import random
 
-const header = "name,id,frequency,max_probes\n"
+const headings = "name,id,frequency,max_probes\n"
 
 test "reads each message, in order" {
-  expect parse("{header}Brake,0x0A0,100,1\nDoor,4294967295,0.125,8\nIdle,0,0,99999999999") == [
+  expect parse("{headings}Brake,0x0A0,100,1\nDoor,4294967295,0.125,8\nIdle,0,0,99999999999") == [
     Message { name: "Brake", id: 160, weight: 100_000, limit: 1 },
     Message { name: "Door", id: 0xffff_ffff, weight: 125, limit: 8 },
     Message { name: "Idle", id: 0, weight: 0, limit: 99_999_999_999 },
@@ -15,8 +15,16 @@ test "reads a spreadsheet's export" {
   expect parse(text) == [Message { name: "Gear", id: 31, weight: 2500, limit: 2 }]
 }
 
-fn problem_on_line_3(line: Str) -> Problem? {
-  _ = parse("{header}First,0x10,1,1\n{line}\n") catch BadLine { line: 3, problem } {
+type FileKind = list | traffic
+
+// Why a line is refused, if it is, after one that has the id 0x10 and a frequency of 1.
+fn problem_on_line_3(kind: FileKind, line: Str) -> Problem? {
+  {
+    match kind {
+      :list => _ = parse("{headings}First,0x10,1,1\n{line}\n")
+      :traffic => _ = parse_traffic("id,frequency\n0x10,1\n{line}\n")
+    }
+  } catch BadLine { line: 3, problem } {
     return problem
   }
 
@@ -24,36 +32,41 @@ fn problem_on_line_3(line: Str) -> Problem? {
 }
 
 test "refuses a bad cell, and gives its line" {
-  for name in ["", "a b", "a*/", "Tür"] { expect problem_on_line_3("{name},1,1,1") == :bad_name }
+  for name in ["", "a b", "a*/", "Tür"] {
+    expect problem_on_line_3(:list, "{name},1,1,1") == :bad_name
+  }
+
   for id in ["", "0x", "-1", "1F", "080", "0x100000000", "4294967296", "99999999999999999999"] {
-    expect problem_on_line_3("A,{id},1,1") == :bad_id
+    expect problem_on_line_3(:list, "A,{id},1,1") == :bad_id
   }
 
   for frequency in ["", "-1", "0.0001", "often", "1000000000.001", "99999999999999999999"] {
-    expect problem_on_line_3("A,1,{frequency},1") == :bad_frequency
+    expect problem_on_line_3(:list, "A,1,{frequency},1") == :bad_frequency
   }
 
-  for limit in ["", "0", "-1", "1.5"] { expect problem_on_line_3("A,1,1,{limit}") == :bad_limit }
+  for limit in ["", "0", "-1", "1.5"] {
+    expect problem_on_line_3(:list, "A,1,1,{limit}") == :bad_limit
+  }
 }
 
 test "refuses a list that's wrong as a whole" {
-  expect problem_on_line_3("First,1,1,1") == :repeated_name
-  expect problem_on_line_3("Second,16,1,1") == :repeated_id
-  expect problem_on_line_3("Second,1,999999999,1") is none
-  expect problem_on_line_3("Second,1,999999999.001,1") == :too_frequent
-  expect parse(header) fails BadLine { problem: :no_messages, .. }
+  expect problem_on_line_3(:list, "First,1,1,1") == :repeated_name
+  expect problem_on_line_3(:list, "Second,16,1,1") == :repeated_id
+  expect problem_on_line_3(:list, "Second,1,999999999,1") is none
+  expect problem_on_line_3(:list, "Second,1,999999999.001,1") == :too_frequent
+  expect parse(headings) fails BadLine { problem: :no_messages, .. }
   expect parse(each("", "name,id\nA,1\n")) fails BadLine { problem: :missing_column, .. }
-  expect parse("{header}A,1,1\n") fails csv.ParseError { line: 2, .. }
+  expect parse("{headings}A,1,1\n") fails csv.ParseError { line: 2, .. }
 }
 
 test "refuses a list in which it's unclear which cell is meant" {
   again = each("name", "ID", " frequency", "Max_Probes")
-  expect parse("{again},{header}2,A,1,1,1") fails csv.ParseError {
+  expect parse("{again},{headings}2,A,1,1,1") fails csv.ParseError {
     line: 1,
     kind: :duplicate_column,
   }
 
-  expect parse("{header}A,1,2,5,1\n") fails csv.ParseError { line: 2, kind: :wrong_cell_count }
+  expect parse("{headings}A,1,2,5,1\n") fails csv.ParseError { line: 2, kind: :wrong_cell_count }
 }
 
 test "if one heading is missing and another is repeated, the complaint is about the first needed" {
@@ -69,7 +82,7 @@ test "a missing column is reported on the line that has the headings" {
 test "a byte that isn't ASCII is refused anywhere in a cell that's used" {
   var line = concat(["A,0x1F,2.5,1"])
   line.insert(each(0..=line.size), each(0x80, 0xa0, 0xc3, 0xfc))
-  expect parse(concat([header, line])) fails BadLine { line: 2, .. }
+  expect parse(concat([headings, line])) fails BadLine { line: 2, .. }
 }
 
 test "UTF-16 is refused as that, and not for its headings" {
@@ -79,7 +92,7 @@ test "UTF-16 is refused as that, and not for its headings" {
 }
 
 test "damaged input is read or refused, without a panic" (position: u16, new_byte: u8?) {
-  var input = concat([header, "A,0x1F,2.5,1\n\"B\",7,0,3\n"])
+  var input = concat([headings, "A,0x1F,2.5,1\n\"B\",7,0,3\n"])
   at = Int(position) % input.size
   if new_byte is some(byte) { input[at] = byte } else { input.truncate(at) }
   messages = parse(input) catch _ { return }
@@ -103,23 +116,15 @@ test "the traffic may have no rows, but it needs its headings" {
   expect parse_traffic("id,frequency,ID\n") fails csv.ParseError { kind: :duplicate_column, .. }
 }
 
-fn traffic_problem_on_line_3(line: Str) -> Problem? {
-  _ = parse_traffic("id,frequency\n0x10,1\n{line}\n") catch BadLine { line: 3, problem } {
-    return problem
-  }
-
-  none
-}
-
 test "the traffic is held to the list's rules and limits" {
-  for id in ["", "080", "0x100000000"] { expect traffic_problem_on_line_3("{id},1") == :bad_id }
+  for id in ["", "080", "0x100000000"] { expect problem_on_line_3(:traffic, "{id},1") == :bad_id }
   for frequency in ["", "-1", "0.0001", "1000000000.001"] {
-    expect traffic_problem_on_line_3("1,{frequency}") == :bad_frequency
+    expect problem_on_line_3(:traffic, "1,{frequency}") == :bad_frequency
   }
 
-  expect traffic_problem_on_line_3("16,1") == :repeated_id
-  expect traffic_problem_on_line_3("1,999999999") is none
-  expect traffic_problem_on_line_3("1,999999999.001") == :too_frequent
+  expect problem_on_line_3(:traffic, "16,1") == :repeated_id
+  expect problem_on_line_3(:traffic, "1,999999999") is none
+  expect problem_on_line_3(:traffic, "1,999999999.001") == :too_frequent
   expect parse_traffic("id,frequency\n1,2,5\n") fails csv.ParseError { line: 2, .. }
 
   utf16: [u8] = [0xff, 0xfe, 'i', 0]
@@ -135,7 +140,7 @@ test "in a list that's accepted, every line after the headings that isn't empty 
     for choice in 0..notes.size.pow(4) {
       // Each of the four lines gets one of the notes, in every combination.
       lines = List.filled_by(4, at => {
-        cells = if at == 0 { header.trim() } else { "M{at},{at},1,4" }
+        cells = if at == 0 { headings.trim() } else { "M{at},{at},1,4" }
         "{cells},{notes[choice / notes.size.pow(at) % notes.size]}"
       })
 
@@ -152,8 +157,8 @@ test "in a list that's accepted, every line after the headings that isn't empty 
 test "a line break is refused as that, on the line where its row begins" {
   gap = each("\n", "\r\n", "\r")
   for (text, line) in [
-    ("{header}\n\"A{gap}\",1,1,1\n", 3),     // Trimming would hide this one.
-    ("{header}A,1,1,\"{gap}B,2,\",1\n", 2),  // This row also has a cell too many.
+    ("{headings}\n\"A{gap}\",1,1,1\n", 3),     // Trimming would hide this one.
+    ("{headings}A,1,1,\"{gap}B,2,\",1\n", 2),  // This row also has a cell too many.
     ("\nname,id,\"frequency{gap}\",max_probes\nA,1,1,1\n", 2),
     ("name;id;\"frequency{gap}(Hz)\";max_probes\nA;1;1;1\n", 1),
   ] {
@@ -163,7 +168,7 @@ test "a line break is refused as that, on the line where its row begins" {
 
 // The weights that a list and the traffic each get for this frequency, or none where it's refused.
 fn weights_read(frequency: Str, separator: Str) -> (Int?, Int?) {
-  text = "{header}A,1,{frequency},1\n".replace(",", separator)
+  text = "{headings}A,1,{frequency},1\n".replace(",", separator)
   listed: Int? = some(parse(text)[0].weight) catch BadLine { line: 2, .. } { none }
   other: Int? = some(parse_traffic(text)[0].weight) catch BadLine { line: 2, .. } { none }
   (listed, other)
@@ -203,7 +208,7 @@ fn readings(file: Str) -> (Text, Text) {
 }
 
 // The last five are each refused as one kind of file, or as both.
-const tables: List<Text> = [
+const unpadded_files: List<Text> = [
   "name,id,frequency,max_probes\nBrake,0x0A0,200,1\nDoor,0x470,2.5,6",
   "note,Max_Probes,\"frequency\",ID,,name\n\"a\tb\",1,1.000,7,,A\nc d,2,3,\"8\",,B",
   "name,id,frequency,max_probes\nBrake,0x0A0,200,1\nDoor,0470,2.5,6",
@@ -221,7 +226,7 @@ fn pad(edit rng: random.Rng, cell: Str) -> Text {
 
 test "padding unquoted cells never changes what's read, or why a file is refused" (draw: u64) {
   var rng = random.new(draw)
-  for plain in tables {
+  for plain in unpadded_files {
     for separator in [",", ";", "|"] {
       lines =
         plain.lines().map(line => line.split(',').map(cell => pad(edit rng, cell)).join(separator))
