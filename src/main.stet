@@ -4,9 +4,9 @@ import csv
 import io
 import system
 import ./c_header { IdType }
-import ./messages {
-  BadLine, Frame, Message, id_text, is_plannable, max_weight, parse, parse_traffic, traffic_weight,
-}
+import ./input/parsing { parse_list, parse_traffic }
+import ./input/problems { BadLine }
+import ./messages { Frame, Message, id_text, is_plannable, max_weight, traffic_weight }
 import ./planner { Seeds }
 import ./probing { Probes, SlotCount, default_size, is_table_size }
 import ./rejection_limit { MaxRejection, Trial, best_limit, try_limits, under_limit }
@@ -50,7 +50,7 @@ claim before io.save_or_print(out, _) {
 
 type Failure = no_table(explanation: Text) | bad_input(Text) | lost_output(Text)
 
-fn read_messages(file: cli.File) -> List<Message> { read_csv(file, bytes => parse(bytes)) }
+fn read_messages(file: cli.File) -> List<Message> { read_csv(file, bytes => parse_list(bytes)) }
 
 fn read_traffic(file: cli.File) -> List<Frame> { read_csv(file, bytes => parse_traffic(bytes)) }
 

@@ -1,8 +1,5 @@
 // What the tests in command/ share. They run the real main on a simulated machine.
-import server/scenarios {
-  CommandResult, check_all_or_nothing, check_concurrent, read_file, run_command, start_command,
-  write_file,
-}
+import server/scenarios { CommandResult, run_command }
 
 pub const three_messages = """
   name,id,frequency,max_probes

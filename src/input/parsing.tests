@@ -3,16 +3,17 @@ import random
 const headings = "name,id,frequency,max_probes\n"
 
 test "reads each message, in order" {
-  expect parse("{headings}Brake,0x0A0,100,1\nDoor,4294967295,0.125,8\nIdle,0,0,99999999999") == [
-    Message { name: "Brake", id: 160, weight: 100_000, limit: 1 },
-    Message { name: "Door", id: 0xffff_ffff, weight: 125, limit: 8 },
-    Message { name: "Idle", id: 0, weight: 0, limit: 99_999_999_999 },
-  ]
+  expect parse_list("{headings}Brake,0x0A0,100,1\nDoor,4294967295,0.125,8\nIdle,0,0,99999999999")
+    == [
+      Message { name: "Brake", id: 160, weight: 100_000, limit: 1 },
+      Message { name: "Door", id: 0xffff_ffff, weight: 125, limit: 8 },
+      Message { name: "Idle", id: 0, weight: 0, limit: 99_999_999_999 },
+    ]
 }
 
 test "reads a spreadsheet's export" {
   text = "\u{feff}ID; Sender; Name; Max_Probes; Frequency\r\n\r\n0X1f;\"a;b\"; Gear ;2;2.5\r\n"
-  expect parse(text) == [Message { name: "Gear", id: 31, weight: 2500, limit: 2 }]
+  expect parse_list(text) == [Message { name: "Gear", id: 31, weight: 2500, limit: 2 }]
 }
 
 type FileKind = list | traffic
@@ -21,7 +22,7 @@ type FileKind = list | traffic
 fn problem_on_line_3(kind: FileKind, line: Str) -> Problem? {
   {
     match kind {
-      :list => _ = parse("{headings}First,0x10,1,1\n{line}\n")
+      :list => _ = parse_list("{headings}First,0x10,1,1\n{line}\n")
       :traffic => _ = parse_traffic("id,frequency\n0x10,1\n{line}\n")
     }
   } catch BadLine { line: 3, problem } {
@@ -54,48 +55,58 @@ test "refuses a list that's wrong as a whole" {
   expect problem_on_line_3(:list, "Second,16,1,1") == :repeated_id
   expect problem_on_line_3(:list, "Second,1,999999999,1") is none
   expect problem_on_line_3(:list, "Second,1,999999999.001,1") == :too_frequent
-  expect parse(headings) fails BadLine { problem: :no_messages, .. }
-  expect parse(each("", "name,id\nA,1\n")) fails BadLine { problem: :missing_column, .. }
-  expect parse("{headings}A,1,1\n") fails csv.ParseError { line: 2, .. }
+  expect parse_list(headings) fails BadLine { problem: :no_messages, .. }
+  expect parse_list(each("", "name,id\nA,1\n")) fails BadLine { problem: :missing_column, .. }
+  expect parse_list("{headings}A,1,1\n") fails csv.ParseError { line: 2, .. }
 }
 
 test "refuses a list in which it's unclear which cell is meant" {
   again = each("name", "ID", " frequency", "Max_Probes")
-  expect parse("{again},{headings}2,A,1,1,1") fails csv.ParseError {
+  expect parse_list("{again},{headings}2,A,1,1,1") fails csv.ParseError {
     line: 1,
     kind: :duplicate_column,
   }
 
-  expect parse("{headings}A,1,2,5,1\n") fails csv.ParseError { line: 2, kind: :wrong_cell_count }
+  expect parse_list("{headings}A,1,2,5,1\n") fails csv.ParseError {
+    line: 2,
+    kind: :wrong_cell_count,
+  }
 }
 
 test "if one heading is missing and another is repeated, the complaint is about the first needed" {
-  expect parse("name,name,id,frequency\n") fails csv.ParseError { line: 1, kind: :duplicate_column }
-  expect parse("id,id,frequency,max_probes\n") fails BadLine { line: 1, problem: :missing_column }
+  expect parse_list("name,name,id,frequency\n") fails csv.ParseError {
+    line: 1,
+    kind: :duplicate_column,
+  }
+
+  expect parse_list("id,id,frequency,max_probes\n") fails BadLine {
+    line: 1,
+    problem: :missing_column,
+  }
 }
 
 test "a missing column is reported on the line that has the headings" {
   text = "\n\n\"name\";\"id\";\"frequency\"\nA;1;1\n"
-  expect parse(text) fails BadLine { line: 3, problem: :missing_column }
+  expect parse_list(text) fails BadLine { line: 3, problem: :missing_column }
 }
 
 test "a byte that isn't ASCII is refused anywhere in a cell that's used" {
   var line = concat(["A,0x1F,2.5,1"])
   line.insert(each(0..=line.size), each(0x80, 0xa0, 0xc3, 0xfc))
-  expect parse(concat([headings, line])) fails BadLine { line: 2, .. }
+  expect parse_list(concat([headings, line])) fails BadLine { line: 2, .. }
 }
 
 test "UTF-16 is refused as that, and not for its headings" {
   little_endian: [u8] = [0xff, 0xfe, 'n', 0]
   big_endian: [u8] = [0xfe, 0xff, 0, 'n']
-  expect parse(each(little_endian, big_endian)) fails BadLine { line: 1, problem: :utf16 }
+  expect parse_list(each(little_endian, big_endian)) fails BadLine { line: 1, problem: :utf16 }
 }
 
 test "damaged input is read or refused, without a panic" (position: u16, new_byte: u8?) {
   var input = concat([headings, "A,0x1F,2.5,1\n\"B\",7,0,3\n"])
   at = Int(position) % input.size
   if new_byte is some(byte) { input[at] = byte } else { input.truncate(at) }
-  messages = parse(input) catch _ { return }
+  messages = parse_list(input) catch _ { return }
   expect 1 <= messages.size <= 2
 }
 
@@ -144,7 +155,7 @@ test "in a list that's accepted, every line after the headings that isn't empty 
         "{cells},{notes[choice / notes.size.pow(at) % notes.size]}"
       })
 
-      messages = parse(lines.join(line_end)) catch _ { continue }
+      messages = parse_list(lines.join(line_end)) catch _ { continue }
       expect messages.map(message => message.name) == ["M1", "M2", "M3"]
       accepted += 1
     }
@@ -162,14 +173,14 @@ test "a line break is refused as that, on the line where its row begins" {
     ("\nname,id,\"frequency{gap}\",max_probes\nA,1,1,1\n", 2),
     ("name;id;\"frequency{gap}(Hz)\";max_probes\nA;1;1;1\n", 1),
   ] {
-    expect parse(text) fails BadLine { line, problem: :line_break }
+    expect parse_list(text) fails BadLine { line, problem: :line_break }
   }
 }
 
 // The weights that a list and the traffic each get for this frequency, or none where it's refused.
 fn weights_read(frequency: Str, separator: Str) -> (Int?, Int?) {
   text = "{headings}A,1,{frequency},1\n".replace(",", separator)
-  listed: Int? = some(parse(text)[0].weight) catch BadLine { line: 2, .. } { none }
+  listed: Int? = some(parse_list(text)[0].weight) catch BadLine { line: 2, .. } { none }
   other: Int? = some(parse_traffic(text)[0].weight) catch BadLine { line: 2, .. } { none }
   (listed, other)
 }
@@ -204,7 +215,7 @@ test "a frequency that no whole number is written as is read alike with every se
 
 // What the file is read as, or why it's refused, as a list and as the traffic.
 fn readings(file: Str) -> (Text, Text) {
-  ("{parse(file)}" catch e { "{e}" }, "{parse_traffic(file)}" catch e { "{e}" })
+  ("{parse_list(file)}" catch e { "{e}" }, "{parse_traffic(file)}" catch e { "{e}" })
 }
 
 // The last five are each refused as one kind of file, or as both.
