@@ -1,6 +1,5 @@
 // Reads the message list and the bus's traffic: what each cell may hold, and the rules about a
 // whole file.
-import csv
 import ../messages {
   Frame, Message, Rate, Weight, is_c_word, is_plannable, max_weight, total_weight, traffic_weight,
 }
@@ -9,13 +8,13 @@ import ./csv_rows { Layout, Row, each_row }
 import ./problems { BadLine, Problem }
 
 const list_layout = Layout {
-  headings: ["name", "id", "frequency", "max_probes"],
+  columns: [:name, :id, :frequency, :max_probes],
   if_missing: :missing_column,
   allows_line_breaks: false,  // Two stray quotes would make one cell of the messages between them.
 }
 
 const traffic_layout = Layout {
-  headings: ["id", "frequency"],
+  columns: [:id, :frequency],
   if_missing: :missing_traffic_column,
   allows_line_breaks: true,  // Exports have long comments, and a lost row makes no lookup wrong.
 }
@@ -40,11 +39,7 @@ pub fn parse_traffic(file: [u8]) -> List<Frame> {
   claim if succeeds { result.all_distinct(frame => frame.id) }
 
   var traffic = CollectedTraffic {}
-  each_row(
-    file,
-    traffic_layout,
-    row => traffic.add(parse_frame(row.cell(0), row.cell(1), row.separator)),
-  )
+  each_row(file, traffic_layout, row => traffic.add(parse_frame(row)))
   traffic.frames
 }
 
@@ -86,31 +81,20 @@ fn CollectedTraffic.add(edit self, frame: Frame) {
 }
 
 fn parse_message(row: Row) -> Message {
-  name = row.cell(0)
+  name = row.cell(:name)
   if not is_c_word(name) { fail Problem.bad_name }
-  frame = parse_frame(row.cell(1), row.cell(2), row.separator)
-  max_probes = row.cell(3).to_int() else fail Problem.bad_limit
+  frame = parse_frame(row)
+  max_probes = row.cell(:max_probes).to_int() else fail Problem.bad_limit
   limit = Probes.of(max_probes) else fail Problem.bad_limit
   Message { name, id: frame.id, weight: frame.weight, limit }
 }
 
-fn parse_frame(id: Str, frequency: Str, separator: csv.Separator) -> Frame {
-  number = parse_id(id) else fail Problem.bad_id
-
-  // A spreadsheet that separates cells with semicolons often writes a thousand as 1.000.
-  if separator == ';' and could_be_thousands(frequency) { fail Problem.unclear_frequency }
-  rate = Rate.read(frequency) else fail Problem.bad_frequency
+fn parse_frame(row: Row) -> Frame {
+  id = parse_id(row.cell(:id)) else fail Problem.bad_id
+  if row.could_be_thousands(:frequency) { fail Problem.unclear_frequency }
+  rate = Rate.read(row.cell(:frequency)) else fail Problem.bad_frequency
   weight = Weight.of(rate.units) else fail Problem.bad_frequency
-  Frame { id: number, weight }
-}
-
-fn could_be_thousands(number: Str) -> Bool {
-  (before, some(after)) = number.cut('.') else return false
-  1 <= before.size <= 3
-    and after.size == 3
-    and not before.starts_with("0")
-    and before.bytes.all(byte => byte.is_digit())
-    and after.bytes.all(byte => byte.is_digit())
+  Frame { id, weight }
 }
 
 fn parse_id(text: Str) -> u32? {

@@ -1,3 +1,4 @@
+import csv
 import random
 
 const headings = "name,id,frequency,max_probes\n"
