@@ -1,5 +1,4 @@
-// Reads the message list and the bus's traffic: what each cell may hold, and the rules about a
-// whole file.
+// Reads the message list and the bus's traffic, and holds their cells and rows to the rules.
 import ../messages {
   Frame, Message, Rate, Weight, is_c_word, is_plannable, max_weight, total_weight, traffic_weight,
 }
@@ -24,10 +23,23 @@ pub fn parse_list(file: [u8]) -> List<Message> {
   claim if succeeds { 1 <= result.size <= max_slots and is_plannable(result) }
   claim if succeeds { result.all_distinct(message => message.name) }
 
-  var list = Collected {}
-  each_row(file, list_layout, row => list.add(parse_message(row)))
-  if list.messages.is_empty() { fail BadLine { line: 1, problem: :no_messages } }
-  list.messages
+  var messages = List<Message>(), names = Set<Text>(), tally = Tally {}
+  each_row(file, list_layout, row => {
+    invariant tally.ids.size == messages.size <= max_slots
+      and tally.weight == total_weight(messages)
+    invariant every message in messages { names.has(message.name) and tally.ids.has(message.id) }
+    invariant messages.all_distinct(message => message.name)
+    invariant messages.all_distinct(message => message.id)
+
+    message = parse_message(row)
+    if names.has(message.name) { fail Problem.repeated_name }
+    tally.add(message.id, message.weight, if_full: :too_many)
+    names.add(message.name)
+    messages.push(message)
+  })
+
+  if messages.is_empty() { fail BadLine { line: 1, problem: :no_messages } }
+  messages
 }
 
 // Returns every row of the bus's traffic, in the file's order. There may be none.
@@ -38,46 +50,28 @@ pub fn parse_traffic(file: [u8]) -> List<Frame> {
 
   claim if succeeds { result.all_distinct(frame => frame.id) }
 
-  var traffic = CollectedTraffic {}
-  each_row(file, traffic_layout, row => traffic.add(parse_frame(row)))
-  traffic.frames
+  var frames = List<Frame>(), tally = Tally {}
+  each_row(file, traffic_layout, row => {
+    invariant tally.ids.size == frames.size <= max_slots and tally.weight == traffic_weight(frames)
+    invariant every frame in frames { tally.ids.has(frame.id) }
+    invariant frames.all_distinct(frame => frame.id)
+
+    frame = parse_frame(row)
+    tally.add(frame.id, frame.weight, if_full: :too_many_frames)
+    frames.push(frame)
+  })
+
+  frames
 }
 
-// The messages read so far, and what the rules about the whole list need to know of them.
-type Collected {
-  messages: List<Message> = [],
-  names: Set<Text> = Set(),
-  ids: Set<u32> = Set(),
-  weight: Weight = 0,
-} where messages.size <= max_slots
-  claim every message in @messages { @names.has(message.name) and @ids.has(message.id) }
-  claim @messages.all_distinct(message => message.name)
-  claim @messages.all_distinct(message => message.id)
-  claim @weight == total_weight(@messages)
+// What the rules that both files share need to know of the rows read so far.
+type Tally { ids: Set<u32> = Set(), weight: Weight = 0 }
 
-fn Collected.add(edit self, take message: Message) {
-  if @names.has(message.name) { fail Problem.repeated_name }
-  if @ids.has(message.id) { fail Problem.repeated_id }
-  if @messages.size == max_slots { fail Problem.too_many }
-  @weight = Weight.of(@weight + message.weight) else fail Problem.too_frequent
-  @names.add(message.name)
-  @ids.add(message.id)
-  @messages.push(message)
-}
-
-// The same for the bus's traffic.
-type CollectedTraffic { frames: List<Frame> = [], ids: Set<u32> = Set(), weight: Weight = 0 }
-  where frames.size <= max_slots
-  claim every frame in @frames { @ids.has(frame.id) }
-  claim @frames.all_distinct(frame => frame.id)
-  claim @weight == traffic_weight(@frames)
-
-fn CollectedTraffic.add(edit self, frame: Frame) {
-  if @ids.has(frame.id) { fail Problem.repeated_id }
-  if @frames.size == max_slots { fail Problem.too_many_frames }
-  @weight = Weight.of(@weight + frame.weight) else fail Problem.too_frequent
-  @ids.add(frame.id)
-  @frames.push(frame)
+fn Tally.add(edit self, id: u32, weight: Weight, if_full: Problem) {
+  if @ids.has(id) { fail Problem.repeated_id }
+  if @ids.size == max_slots { fail if_full }
+  @weight = Weight.of(@weight + weight) else fail Problem.too_frequent
+  @ids.add(id)
 }
 
 fn parse_message(row: Row) -> Message {
