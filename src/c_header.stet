@@ -26,7 +26,7 @@ pub fn render(
   messages: [Message],
   built: SlotTable,
   prefix: Prefix,
-  limit: Probes?,
+  rejection_limit: Probes?,
   id_type: IdType,
 ) -> Text {
   proved require built.holds_only(messages)
@@ -39,7 +39,7 @@ pub fn render(
   claim never panics
 
   id_option = if id_type is :short { " --short-ids" } else { "" }
-  limit_option = if limit is some(most) { " --max-rejection {most}" } else { "" }
+  limit_option = if rejection_limit is some(most) { " --max-rejection {most}" } else { "" }
   comment = """
     /* Written by slotplan. Don't edit it: change the message list, and plan again.
        To repeat it: --slots {built.hashing.size} --first-seed {built.hashing.seed} --seeds 1 --prefix {prefix}{id_option}{limit_option} */

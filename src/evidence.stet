@@ -7,7 +7,7 @@ import ./probing { Hashing, Probes, Slot }
 // limit, and no two messages share a slot.
 pub spec fn is_valid(messages: [Message], hashing: Hashing, probes: [Probes]) -> Bool {
   probes.size == messages.size
-    and every row, message in messages { probes[row] <= message.limit }
+    and every row, message in messages { probes[row] <= message.max_probes }
     and every row, message in messages {
       every earlier in 0..row {
         hashing.slot_at(message.id, probes[row])
@@ -88,7 +88,7 @@ spec fn payment(message: Message, hashing: Hashing, probe: Probes, prices: [Int]
 }
 
 pub spec fn pays_least(message: Message, hashing: Hashing, chosen: Probes, prices: [Int]) -> Bool {
-  every probe in 1..=message.limit {
+  every probe in 1..=message.max_probes {
     payment(message, hashing, chosen, prices) <= payment(message, hashing, probe, prices)
   }
 }
@@ -191,7 +191,7 @@ pub spec fn is_impossible(messages: [Message], hashing: Hashing) -> Bool {
 }
 
 pub spec fn can_take(message: Message, hashing: Hashing, slot: Int) -> Bool {
-  any probe in 1..=message.limit { hashing.slot_at(message.id, probe) == slot }
+  any probe in 1..=message.max_probes { hashing.slot_at(message.id, probe) == slot }
 }
 
 spec fn is_contested(messages: [Message], hashing: Hashing, rows: [Size], slot: Int) -> Bool {
@@ -282,7 +282,7 @@ fn mark_choices(edit is_wanted: [Bool], message: Message, hashing: Hashing) {
     wanted == ((old is_wanted)[slot] or can_take(message, hashing, slot))
   }
 
-  for missed in 0..message.limit {
+  for missed in 0..message.max_probes {
     invariant every slot, wanted in is_wanted {
       wanted
         == ((old is_wanted)[slot]
@@ -297,8 +297,8 @@ fn mark_choices(edit is_wanted: [Bool], message: Message, hashing: Hashing) {
 pub proof fn definitions_fit_example(frequent: Message, rare: Message) {
   require frequent.id == rare.id,
     frequent.weight > rare.weight,
-    frequent.limit == 2,
-    rare.limit == 2
+    frequent.max_probes == 2,
+    rare.max_probes == 2
 
   spec rivals = [frequent, rare]
   spec two_slots = Hashing { size: 2, seed: 0 }

@@ -98,7 +98,7 @@ data Request {
   size: SlotCount,
   seeds: Seeds,
   traffic: Traffic?,
-  limit: Probes?,
+  rejection_limit: Probes?,
   trials: List<Trial>,  // The limits that `auto` chose among.
 }
 
@@ -154,26 +154,26 @@ fn run(options: Options) {
     trials = try_limits(listed, size, seeds, others_in(traffic))
   }
 
-  limit = match options.max_rejection {
+  rejection_limit = match options.max_rejection {
     none => none
     some(:at_most(most)) => most
     some(:auto) => best_limit(trials)
   }
 
-  messages = under_limit(listed, limit)
-  answer(Request { messages, size, seeds, traffic, limit, trials }, options)
+  messages = under_limit(listed, rejection_limit)
+  answer(Request { messages, size, seeds, traffic, rejection_limit, trials }, options)
 }
 
 spec fn is_asked_for(request: Request, options: Options, listed: [Message]) -> Bool {
-  request.messages == under_limit(listed, request.limit)
+  request.messages == under_limit(listed, request.rejection_limit)
     and request.size == (options.slots else default_size(listed.size))
     and is_table_size(request.size)
     and request.seeds.first == options.first_seed
     and request.seeds.last - request.seeds.first + 1 == options.seeds
     and match options.max_rejection {
-      none => request.limit is none and request.trials.is_empty()
-      some(:at_most(most)) => request.limit == most and request.trials.is_empty()
-      some(:auto) => request.limit == best_limit(request.trials)
+      none => request.rejection_limit is none and request.trials.is_empty()
+      some(:at_most(most)) => request.rejection_limit == most and request.trials.is_empty()
+      some(:auto) => request.rejection_limit == best_limit(request.trials)
     }
 }
 
@@ -191,18 +191,19 @@ fn answer(request: Request, options: Options) {
   }
 
   // The header and the reports are all made from that answer, unchanged.
-  claim before c_header.render(list, built, _, limit, _) {
-    limit == request.limit and any planner.plan(planned_list, _, _, _) returned outcome {
-      planned_list == list and outcome is :planned(found) and found.slots == built
-    }
+  claim before c_header.render(list, built, _, rejection_limit, _) {
+    rejection_limit == request.rejection_limit
+      and any planner.plan(planned_list, _, _, _) returned outcome {
+        planned_list == list and outcome is :planned(found) and found.table == built
+      }
   }
 
   claim before save_header(_, header) { c_header.render returned header }
   claim before print_report(text) { report.planned returned text }
-  claim before report.planned(list, found, seeds, traffic, limit, trials, _) {
+  claim before report.planned(list, found, seeds, traffic, rejection_limit, trials, _) {
     planner.plan(list, _, seeds, _) returned :planned(found)
       and traffic == request.traffic
-      and limit == request.limit
+      and rejection_limit == request.rejection_limit
       and trials == request.trials
   }
 
@@ -237,7 +238,7 @@ fn answer(request: Request, options: Options) {
   claim if succeeds { print_report returned _ }
   claim if succeeds and options.out is some(out) { save_header(out, _) returned _ }
 
-  Request { messages, size, seeds, traffic, limit, trials } = request
+  Request { messages, size, seeds, traffic, rejection_limit, trials } = request
   plan = match planner.plan(messages, size, seeds, others_in(traffic)) {
     :planned(found) => found
     :crowded(hashing, rows) => fail Failure.no_table(report.crowded(messages, hashing, rows, seeds))
@@ -248,11 +249,14 @@ fn answer(request: Request, options: Options) {
   if options.short_ids { refuse_long_ids(messages, options.input) }
 
   if options.out is some(out) {
-    header = c_header.render(messages, plan.slots, options.prefix, limit, options.id_type())
+    header =
+      c_header.render(messages, plan.table, options.prefix, rejection_limit, options.id_type())
     save_header(out, header)
   }
 
-  print_report(report.planned(messages, plan, seeds, traffic, limit, trials, options.id_type()))
+  print_report(
+    report.planned(messages, plan, seeds, traffic, rejection_limit, trials, options.id_type())
+  )
 }
 
 fn complain(exit_code: u8, message: Str) -> u8 {

@@ -13,8 +13,8 @@ pub data Message {
   name: Text,
   id: u32,
   weight: Weight,
-  limit: Probes,
-  is_lowered: Bool = false,  // Whether the limit is `--max-rejection`, in place of a higher one.
+  max_probes: Probes,
+  is_lowered: Bool = false,  // Whether `--max-rejection` has replaced a higher `max_probes`.
 }
 
 // An identifier that's sent on the bus, whichever unit it's for.

@@ -13,7 +13,7 @@ pub fn draw_messages(draw: u64, count: Size, limits: [Int]) -> List<Message> {
       name: "M{row}",
       id: u32(row * 16 + rng.below(16)),
       weight: if rng.below(2) == 0 { rng.below(3) } else { rng.below(1000) },
-      limit: limits[rng.below(limits.size)],
+      max_probes: limits[rng.below(limits.size)],
     })
   }
 
@@ -60,7 +60,7 @@ pub fn rejection_by_hand(
 pub fn lowest_cost(messages: [Message], hashing: Hashing, taken: [Int] = []) -> Int? {
   message = messages.first() else return 0
   var costs = List<Int>()
-  for probe in 1..=message.limit {
+  for probe in 1..=message.max_probes {
     slot: Int = hashing.slot_at(message.id, probe)
     if taken.has(slot) { continue }
     if lowest_cost(messages[1..], hashing, taken + [slot]) is some(rest) {
@@ -76,7 +76,7 @@ pub fn lowest_cost_by_matrix(messages: [Message], hashing: Hashing) -> Int? {
   forbidden = 1_000_000_000
   var costs = List.filled(messages.size * hashing.size, u32(forbidden))
   for row, message in messages {
-    for probe in 1..=message.limit {
+    for probe in 1..=message.max_probes {
       edit cost = costs[row * hashing.size + hashing.slot_at(message.id, probe)]
       cost = min(cost, u32(message.weight * probe))
     }

@@ -8,13 +8,13 @@ import ./messages { Frame, Message, Rate, is_plannable, max_weight, total_weight
 import ./probing { Hashing, Probes, SlotCount, max_slots }
 import ./slot_table { Lookup, SlotTable }
 import ./solver { insertion_order, is_order, solve }
-import ./traffic { rejection_cost, weighted_probes }
+import ./traffic { sum_rejection_cost, rejection_cost }
 
 pub data Seeds { first: u32, last: u32 } where first <= last
 
 pub spec fn Seeds.has(self, seed: u32) -> Bool { @first <= seed <= @last }
 
-pub data Plan { slots: SlotTable, probes: List<Probes> }
+pub data Plan { table: SlotTable, probes: List<Probes> }
 
 pub type Outcome =
   | planned(Plan)
@@ -25,14 +25,14 @@ pub type Outcome =
 pub fn plan(messages: [Message], size: SlotCount, seeds: Seeds, others: [Frame] = []) -> Outcome {
   proved require is_plannable(messages) and traffic_weight(others) <= max_weight
   claim if result is :planned(found) {
-    found.slots.hashing.size == size
-      and seeds.has(found.slots.hashing.seed)
+    found.table.hashing.size == size
+      and seeds.has(found.table.hashing.seed)
       and keeps_promises(found, messages)
   }
 
   // The table is its seed's own, and no seed that was asked for has one with a lower total.
   claim if result is :planned(found) {
-    result == own_outcome(messages, insertion_order(messages), found.slots.hashing)
+    result == own_outcome(messages, insertion_order(messages), found.table.hashing)
   }
 
   claim if result is :planned(found) {
@@ -94,7 +94,7 @@ pub proof fn no_seed_alone_does_better(
       and plan(messages, size, seeds, others) returns outcome {
     outcome is :planned(found)
       and found.total(messages, others) <= alone.total(messages, others)
-      and if found.slots.hashing.seed == seed { found == alone }
+      and if found.table.hashing.seed == seed { found == alone }
   }
 }
 
@@ -102,14 +102,14 @@ pub proof fn no_seed_alone_does_better(
 fn own_outcome(messages: [Message], order: [Size], hashing: Hashing) -> Outcome {
   proved require can_solve(messages, order, hashing.size)
   claim match result {
-    :planned(found) => found.slots.hashing == hashing and keeps_promises(found, messages)
+    :planned(found) => found.table.hashing == hashing and keeps_promises(found, messages)
     :crowded(shown, rows) =>
       shown == hashing and is_crowd(messages, hashing, rows) and is_impossible(messages, hashing)
     :overfull => false
   }
 
   match solve(messages, order, hashing) {
-    :placed(probes) => :planned(Plan { slots: SlotTable(messages, hashing, probes), probes })
+    :placed(probes) => :planned(Plan { table: SlotTable(messages, hashing, probes), probes })
     :crowded(crowd) => {
       proof crowd_rules_out_placement(messages, hashing, crowd.rows)
       :crowded(hashing, crowd.rows)
@@ -133,27 +133,27 @@ pub spec fn totals_at_least(
 
 // What the table's lookup takes to find the messages and to reject the other frames.
 pub spec fn Plan.total(self, messages: [Message], others: [Frame]) -> Int {
-  messages.sum(message => message.weight * @slots.lookup(message.id).probes)
-    + weighted_probes(@slots, others)
+  messages.sum(message => message.weight * @table.lookup(message.id).probes)
+    + rejection_cost(@table, others)
 }
 
 pub spec fn keeps_promises(found: Plan, messages: [Message]) -> Bool {
-  is_valid(messages, found.slots.hashing, found.probes)
-    and is_cheapest(messages, found.slots.hashing, found.probes)
-    and found.slots.holds_only(messages)
-    and found.slots.depth == (found.probes.max() else 1)
-    and (every probe in found.probes { probe <= found.slots.hashing.size })
+  is_valid(messages, found.table.hashing, found.probes)
+    and is_cheapest(messages, found.table.hashing, found.probes)
+    and found.table.holds_only(messages)
+    and found.table.depth == (found.probes.max() else 1)
+    and (every probe in found.probes { probe <= found.table.hashing.size })
     and every row, message in messages {
-      found.slots.lookup(message.id) == Lookup { row, probes: found.probes[row] }
-        and found.slots.lookup(message.id).probes <= message.limit
+      found.table.lookup(message.id) == Lookup { row, probes: found.probes[row] }
+        and found.table.lookup(message.id).probes <= message.max_probes
     }
     and every id: u32 {
-      messages.any(message => message.id == id) or found.slots.lookup(id).row is none
+      messages.any(message => message.id == id) or found.table.lookup(id).row is none
     }
 }
 
 // The probes that all the messages take together, in the frequencies' unit of time.
-pub fn finding_cost(messages: [Message], probes: [Probes]) -> Rate {
+pub fn sum_weighted_cost(messages: [Message], probes: [Probes]) -> Rate {
   require probes.size == messages.size
   proved require total_weight(messages) <= max_weight
     and every probe in probes { probe <= max_slots }
@@ -178,12 +178,12 @@ pub fn Plan.costs(self, messages: [Message], others: [Frame]) -> Costs {
   proved require is_plannable(messages) and keeps_promises(self, messages)
   proved require traffic_weight(others) <= max_weight
   claim result.weighted.units == weighted_cost(messages, @probes)
-  claim result.rejection.units == weighted_probes(@slots, others)
+  claim result.rejection.units == rejection_cost(@table, others)
   claim result.total.units == @total(messages, others)
   claim never panics
 
-  weighted = finding_cost(messages, @probes)
-  rejection = rejection_cost(@slots, others)
+  weighted = sum_weighted_cost(messages, @probes)
+  rejection = sum_rejection_cost(@table, others)
   Costs { weighted, rejection, total: weighted + rejection }
 }
 
@@ -243,12 +243,12 @@ fn score(messages: [Message], others: [Frame], order: [Size], hashing: Hashing) 
       Score { unplaced: messages.size - crowd.placed_before, seed: hashing.seed }
     }
     :placed(probes) => {
-      weighted = finding_cost(messages, probes)
+      weighted = sum_weighted_cost(messages, probes)
 
       // The table is only built if there's something to look up in it.
       var total = weighted
       if not others.is_empty() {
-        total += rejection_cost(SlotTable(messages, hashing, probes), others)
+        total += sum_rejection_cost(SlotTable(messages, hashing, probes), others)
       }
 
       Score { total, weighted, depth: probes.max() else 1, seed: hashing.seed }

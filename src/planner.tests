@@ -12,8 +12,8 @@ test "the plan is the cheapest of any seed, and exists if any seed has one" (
   )
   match plan(messages, 7, seeds) {
     :planned(found) => {
-      expect costs.min() == finding_cost(messages, found.probes).units
-      expect seeds.first <= found.slots.hashing.seed <= seeds.last
+      expect costs.min() == sum_weighted_cost(messages, found.probes).units
+      expect seeds.first <= found.table.hashing.seed <= seeds.last
     }
     :crowded(_, _) => expect costs.is_empty()
     :overfull => panic("six messages fit in seven slots")
@@ -41,7 +41,7 @@ test "one working seed is found among hundreds that fail, at either end of them"
 
 fn chosen_seed(messages: [Message], size: SlotCount, first: u32, last: u32) -> u32? {
   :planned(found) = plan(messages, size, Seeds { first, last }) else return none
-  found.slots.hashing.seed
+  found.table.hashing.seed
 }
 
 test "among a thousand seeds, cost comes first, then depth, and then the lower seed" {
@@ -53,7 +53,7 @@ test "among a thousand seeds, cost comes first, then depth, and then the lower s
   ranking = List.filled_by(1000, seed => {
     seeds = Seeds { first: u32(seed), last: u32(seed) }
     :planned(found) = plan(messages, 16, seeds) else panic("no limit is tight")
-    (finding_cost(messages, found.probes).units, Int(found.slots.depth), u32(seed))
+    (sum_weighted_cost(messages, found.probes).units, Int(found.table.depth), u32(seed))
   })
 
   expect chosen_seed(messages, 16, 0, 999) == ranking.sorted()[0].2
@@ -61,7 +61,7 @@ test "among a thousand seeds, cost comes first, then depth, and then the lower s
 
 fn planned_table(messages: [Message], first: u32, last: u32) -> SlotTable {
   :planned(found) = plan(messages, 16, Seeds { first, last }) else panic("no limit is tight")
-  found.slots
+  found.table
 }
 
 test "equal costs go to the quickest rejection, and then to the lowest seed" (draw: u64) {
@@ -77,7 +77,7 @@ test "equal costs go to the quickest rejection, and then to the lowest seed" (dr
 test "a failure is reported for the seed that fits most of the urgent messages" (draw: u64) {
   messages = draw_messages(draw, 8, [1, 1, 2])
   :crowded(hashing, _) = plan(messages, 8, Seeds { first: 0, last: 3 }) else return
-  urgent_first = messages.sorted_by(message => (message.limit, -message.weight, message.id))
+  urgent_first = messages.sorted_by(message => (message.max_probes, -message.weight, message.id))
   for count in 1..=8 {
     if lowest_cost(urgent_first[..count], hashing) is not none { continue }
     for seed in 0..=3 {
@@ -98,9 +98,9 @@ fn rank_seeds(messages: [Message], bus: [Frame], count: Size) -> List<(Int, Int,
   for number in 0..count {
     seed = u32(number)
     :planned(own) = plan(messages, 8, Seeds { first: seed, last: seed }) else continue
-    weighted = finding_cost(messages, own.probes).units
-    total = weighted + rejection_by_hand(messages, own.slots.hashing, own.probes, bus)
-    ranking.push((total, weighted, own.slots.depth, seed))
+    weighted = sum_weighted_cost(messages, own.probes).units
+    total = weighted + rejection_by_hand(messages, own.table.hashing, own.probes, bus)
+    ranking.push((total, weighted, own.table.depth, seed))
   }
 
   ranking.sorted()
@@ -127,7 +127,7 @@ test "equal totals go to the lower weighted cost, then the depth, and then the l
 
     [best, second, ..] = rank_seeds(messages, bus, 12) else panic("no limit is tight")
     outcome = plan(messages, 8, Seeds { first: 0, last: 11 }, Traffic(bus, messages).others)
-    expect outcome is :planned(found) and found.slots.hashing.seed == best.3
+    expect outcome is :planned(found) and found.table.hashing.seed == best.3
 
     // These are the ties that the next rule would have decided the other way.
     if best.0 != second.0 { continue }

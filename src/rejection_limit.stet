@@ -1,5 +1,5 @@
 // The limit on every lookup. A lookup gives up as deep as the deepest message, so lowering the
-// messages' limits also limits a rejection.
+// messages' `max_probes` also limits a rejection.
 import ./messages { Frame, Message, Rate, is_plannable, max_weight, traffic_weight }
 import ./planner { Costs, Plan, Seeds, no_seed_alone_does_better }
 import ./probing { Probes, SlotCount }
@@ -23,7 +23,7 @@ pub MaxRejection is FromText {
   }
 }
 
-// The messages with the limits that are in force.
+// The messages, each with the `max_probes` that's in force.
 pub fn under_limit(take messages: List<Message>, limit: Probes?) -> List<Message> {
   claim result.size == (old messages).size
   claim every row, listed in old messages { is_in_force(result[row], listed, limit) }
@@ -32,8 +32,8 @@ pub fn under_limit(take messages: List<Message>, limit: Probes?) -> List<Message
 
   most = limit else return messages
   for edit message in messages {
-    if message.limit > most {
-      message.limit = most
+    if message.max_probes > most {
+      message.max_probes = most
       message.is_lowered = true
     }
   }
@@ -45,12 +45,12 @@ spec fn is_in_force(message: Message, listed: Message, limit: Probes?) -> Bool {
   most = limit else return message == listed
   message == Message {
     ..listed,
-    limit: min(listed.limit, most),
-    is_lowered: listed.is_lowered or most < listed.limit,
+    max_probes: min(listed.max_probes, most),
+    is_lowered: listed.is_lowered or most < listed.max_probes,
   }
 }
 
-// A limit holds for every identifier, and costs no message its own limit or its place.
+// A limit holds for every identifier, and costs no message its `max_probes` or its place.
 pub proof fn limit_holds_for_every_lookup(
   listed: List<Message>,
   most: Probes,
@@ -60,13 +60,13 @@ pub proof fn limit_holds_for_every_lookup(
 ) {
   require is_plannable(listed), traffic_weight(others) <= max_weight
   claim if planner.plan(under_limit(listed, most), size, seeds, others) returns :planned(found) {
-    (every id: u32 { found.slots.lookup(id).probes <= most })
+    (every id: u32 { found.table.lookup(id).probes <= most })
       and (every row, message in listed {
-        found.slots.lookup(message.id).row == row
-          and found.slots.lookup(message.id).probes <= message.limit
+        found.table.lookup(message.id).row == row
+          and found.table.lookup(message.id).probes <= message.max_probes
       })
       and every id: u32 {
-        listed.any(message => message.id == id) or found.slots.lookup(id).row is none
+        listed.any(message => message.id == id) or found.table.lookup(id).row is none
       }
   }
 }
@@ -78,11 +78,11 @@ fn considered_limits(listed: [Message]) -> List<Probes?> {
   claim result.size >= 1 and result[result.size - 1] is none
   claim every at in 0..result.size - 1 { result[at] == at + 1 }
   claim every most: Probes {
-    (most < result.size) == (most <= 16 and listed.any(message => most < message.limit))
+    (most < result.size) == (most <= 16 and listed.any(message => most < message.max_probes))
   }
 
   var highest = 1
-  for message in listed { highest = max(highest, message.limit) }
+  for message in listed { highest = max(highest, message.max_probes) }
 
   var limits = List<Probes?>()
   for most in 1..min(highest, highest_considered + 1) { limits.push(most) }
@@ -108,7 +108,7 @@ spec fn Trial.matches_plan(
       and planner.plan(messages, size, seeds, others) returns outcome {
     if outcome is :planned(found) {
       @winner is some(winner)
-        and winner.seed == found.slots.hashing.seed
+        and winner.seed == found.table.hashing.seed
         and winner.costs == found.costs(messages, others)
     } else {
       @winner is none
@@ -144,7 +144,7 @@ fn try_limit(
   messages = under_limit(listed, limit)
   :planned(found) = planner.plan(messages, size, seeds, others)
     else return Trial { limit, winner: none }
-  winner = Winner { seed: found.slots.hashing.seed, costs: found.costs(messages, others) }
+  winner = Winner { seed: found.table.hashing.seed, costs: found.costs(messages, others) }
   Trial { limit, winner }
 }
 
@@ -182,7 +182,7 @@ pub proof fn auto_has_lowest_total(
 ) {
   require is_plannable(listed), traffic_weight(others) <= max_weight, seeds.has(rival_seed)
   require if rival_limit is some(most) {
-    most <= 16 and listed.any(message => most < message.limit)
+    most <= 16 and listed.any(message => most < message.max_probes)
   }
 
   spec theirs = under_limit(listed, rival_limit)

@@ -1,16 +1,17 @@
 import ./model { draw_messages, draw_traffic, lowest_cost, rejection_by_hand }
-import ./planner { finding_cost, plan }
+import ./planner { sum_weighted_cost, plan }
 import ./probing { Hashing }
 import ./traffic { Traffic }
 
 test "under a limit, the table is the cheapest that keeps to it" (draw: u64, seed: u32) {
   listed = draw_messages(draw, 6, [1, 2, 3, 5])
   for most in 1..=4 {
-    by_hand = listed.map(message => Message { ..message, limit: min(message.limit, most) })
+    by_hand =
+      listed.map(message => Message { ..message, max_probes: min(message.max_probes, most) })
     lowest = lowest_cost(by_hand, Hashing { size: 7, seed })
     if plan(under_limit(listed, most), 7, Seeds { first: seed, last: seed }) is :planned(found) {
-      expect lowest == finding_cost(listed, found.probes).units
-      expect found.slots.worst_rejection().probes <= most
+      expect lowest == sum_weighted_cost(listed, found.probes).units
+      expect found.table.worst_rejection().probes <= most
     } else {
       expect lowest is none
     }
@@ -19,7 +20,7 @@ test "under a limit, the table is the cheapest that keeps to it" (draw: u64, see
 
 fn limits_tried(highest: Probes) -> List<Probes?> {
   var listed = draw_messages(1, 3, [1])
-  listed[1].limit = highest
+  listed[1].max_probes = highest
   try_limits(listed, 4, Seeds { first: 0, last: 0 }, []).map(trial => trial.limit)
 }
 
@@ -38,11 +39,12 @@ test "the best limit is the earliest with the lowest total of any seed" (draw: u
   var totals = List<(Int, Size)>()
   for at, trial in trials {
     most = trial.limit else Int.max_value()
-    by_hand = listed.map(message => Message { ..message, limit: min(message.limit, most) })
+    by_hand =
+      listed.map(message => Message { ..message, max_probes: min(message.max_probes, most) })
     own_totals = List.filled_by(4, seed => u32(seed)).filter_map(seed => {
       :planned(own) = plan(by_hand, 8, Seeds { first: seed, last: seed }) else return none
-      finding_cost(listed, own.probes).units
-        + rejection_by_hand(listed, own.slots.hashing, own.probes, bus)
+      sum_weighted_cost(listed, own.probes).units
+        + rejection_by_hand(listed, own.table.hashing, own.probes, bus)
     })
 
     expect trial.winner?.costs.total.units == own_totals.min()

@@ -14,7 +14,7 @@ pub fn planned(
   plan: Plan,
   seeds: Seeds,
   traffic: Traffic?,
-  limit: Probes?,
+  rejection_limit: Probes?,
   trials: [Trial],
   id_type: IdType,
 ) -> Text {
@@ -22,7 +22,7 @@ pub fn planned(
   proved require traffic_weight(others_in(traffic)) <= max_weight
   claim never panics
 
-  top = summary(messages, plan, seeds, traffic, limit, id_type)
+  top = summary(messages, plan, seeds, traffic, rejection_limit, id_type)
   trade = if trials.is_empty() { "" } else { "{trial_costs(trials)}\n" }
   "{top}\n{trade}{message_costs(messages, plan)}"
 }
@@ -32,13 +32,13 @@ fn summary(
   plan: Plan,
   seeds: Seeds,
   traffic: Traffic?,
-  limit: Probes?,
+  rejection_limit: Probes?,
   id_type: IdType,
 ) -> Text {
   proved require is_plannable(messages) and keeps_promises(plan, messages)
   proved require traffic_weight(others_in(traffic)) <= max_weight
 
-  hashing = plan.slots.hashing
+  hashing = plan.table.hashing
   costs = plan.costs(messages, others_in(traffic))
   var text = """
     Table:            {messages.size.with_noun("message", "messages")} in {slots_text(hashing.size)}
@@ -64,8 +64,8 @@ fn summary(
       """)
   }
 
-  if limit is some(most) { text.add("Rejection limit:  {probes_text(most)}\n") }
-  worst = plan.slots.worst_rejection()
+  if rejection_limit is some(most) { text.add("Rejection limit:  {probes_text(most)}\n") }
+  worst = plan.table.worst_rejection()
   text + "Worst rejection:  {probes_text(worst.probes)}, as for {id_text(worst.id)}\n"
 }
 
@@ -107,7 +107,7 @@ fn message_costs(messages: [Message], plan: Plan) -> Text {
 fn cost_lines(messages: [Message], plan: Plan) -> List<List<Text>> {
   proved require keeps_promises(plan, messages)
   claim result.size == messages.size + 1
-  claim every row, message in messages { matches_table(result[row + 1], message, row, plan.slots) }
+  claim every row, message in messages { matches_table(result[row + 1], message, row, plan.table) }
 
   var lines: List<List<Text>> = [["name", "id", "slot", "probes", "limit", "frequency", "cost"]]
   for row, message in messages {
@@ -115,9 +115,9 @@ fn cost_lines(messages: [Message], plan: Plan) -> List<List<Text>> {
     lines.push([
       message.name,
       id_text(message.id),
-      "{plan.slots.hashing.slot_at(message.id, probes)}",
+      "{plan.table.hashing.slot_at(message.id, probes)}",
       "{probes}",
-      "{message.limit}",
+      "{message.max_probes}",
       rate_text(Rate.units(message.weight)),
       rate_text(Rate.units(message.weight * probes)),
     ])
@@ -136,7 +136,7 @@ spec fn matches_table(line: [Text], message: Message, row: Size, built: SlotTabl
       entry == Entry { id: message.id, row } and line[2] == "{slot}"
     })
     and line[3] == "{probes}"
-    and line[4] == "{message.limit}"
+    and line[4] == "{message.max_probes}"
     and line[5] == rate_text(Rate.units(message.weight))
     and message.weight * probes <= Int.max_value()
     and line[6] == rate_text(Rate.units(message.weight * probes))
@@ -164,14 +164,15 @@ fn crowd_lines(messages: [Message], hashing: Hashing, rows: [Size]) -> List<List
   claim every at, row in rows {
     message = messages[row]
     result[at + 1].size == 4
-      and result[at + 1][..3] == [message.name, id_text(message.id), "{message.limit}"]
+      and result[at + 1][..3] == [message.name, id_text(message.id), "{message.max_probes}"]
   }
 
   var lines: List<List<Text>> = [["name", "id", "limit", "slots within the limit"]]
   for row in rows {
     message = messages[row]
-    slots = List.filled_by(message.limit, missed => "{hashing.slot_at(message.id, missed + 1)}")
-    lines.push([message.name, id_text(message.id), "{message.limit}", slots.join(" ")])
+    slots =
+      List.filled_by(message.max_probes, missed => "{hashing.slot_at(message.id, missed + 1)}")
+    lines.push([message.name, id_text(message.id), "{message.max_probes}", slots.join(" ")])
   }
 
   lines

@@ -35,7 +35,7 @@ pub fn insertion_order(messages: [Message]) -> List<Size> {
   claim never panics
 
   var rows: List<Size> = List.filled_by(messages.size, row => row)
-  rows.sort_by(row => (messages[row].limit, -messages[row].weight, messages[row].id))
+  rows.sort_by(row => (messages[row].max_probes, -messages[row].weight, messages[row].id))
   rows
 }
 
@@ -167,7 +167,7 @@ fn Solver.offer_moves(edit self, row: u32, from: u32?, so_far: Int) {
   claim never panics
 
   weight = @messages[row].weight
-  last_probe = min(@messages[row].limit, @hashing.size)  // After that, the sequence repeats.
+  last_probe = min(@messages[row].max_probes, @hashing.size)  // After that, the sequence repeats.
   var cursor = @hashing.start(@messages[row].id)
   for probe in 1..last_probe + 1 {
     invariant @improves_on(old self)

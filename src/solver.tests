@@ -6,7 +6,7 @@ fn solved_cost(messages: [Message], hashing: Hashing) -> Int? {
   :placed(probes) = solve(messages, insertion_order(messages), hashing) else return none
   var taken = Set<Int>(), cost = 0
   for row, message in messages {
-    expect probes[row] <= message.limit
+    expect probes[row] <= message.max_probes
     taken.add(hashing.slot_at(message.id, probes[row]))
     cost += message.weight * probes[row]
   }
@@ -26,7 +26,7 @@ test "small tables cost what trying every placement does" (draw: u64, seed: u32)
 test "a sequence that misses some slots isn't walked in circles" (draw: u64, seed: u32) {
   messages = draw_messages(draw, 6, [Int.max_value()])
   hashing = Hashing { size: 6, seed }
-  one_round = messages.map(message => Message { ..message, limit: 6 })
+  one_round = messages.map(message => Message { ..message, max_probes: 6 })
   expect solved_cost(messages, hashing) == lowest_cost(one_round, hashing)
 }
 

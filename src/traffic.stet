@@ -24,13 +24,13 @@ pub fn others_in(traffic: read Traffic?) -> [Frame] {
 }
 
 // The sum of frequency × the probes that the table's lookup takes.
-pub spec fn weighted_probes(built: SlotTable, others: [Frame]) -> Int {
+pub spec fn rejection_cost(built: SlotTable, others: [Frame]) -> Int {
   others.sum(frame => frame.weight * built.lookup(frame.id).probes)
 }
 
-pub fn rejection_cost(built: SlotTable, others: [Frame]) -> Rate {
+pub fn sum_rejection_cost(built: SlotTable, others: [Frame]) -> Rate {
   proved require traffic_weight(others) <= max_weight and built.depth <= max_slots
-  claim result.units == weighted_probes(built, others)
+  claim result.units == rejection_cost(built, others)
   claim 0 <= result.units <= traffic_weight(others) * max_slots
   claim never panics
 

@@ -30,7 +30,7 @@ test "a failure names a group and its slots" with scenarios {
 
 fn write_list(messages: [Message]) {
   lines = messages.map(
-    message => "{message.name},{message.id},{Rate.units(message.weight)},{message.limit}\n"
+    message => "{message.name},{message.id},{Rate.units(message.weight)},{message.max_probes}\n"
   )
   write_file("list.csv", "name,id,frequency,max_probes\n{lines.join("")}")
 }
@@ -46,8 +46,8 @@ fn printed_group(failure: Str, messages: [Message], hashing: Hashing) -> List<Me
   var group = List<Message>(), slots = Set<Text>()
   for line in table_lines(failure) {
     message = messages.first_where(listed => listed.name == line[0]) else panic("it's listed")
-    choices = List.filled_by(message.limit, at => "{hashing.slot_at(message.id, at + 1)}")
-    expect line[1..] == [id_text(message.id), "{message.limit}"] + choices
+    choices = List.filled_by(message.max_probes, at => "{hashing.slot_at(message.id, at + 1)}")
+    expect line[1..] == [id_text(message.id), "{message.max_probes}"] + choices
     group.push_unique(message)
     slots.extend(choices)
   }
@@ -80,7 +80,7 @@ test "a printed group shows every slot within a high limit" with scenarios {
     outcome = run_command("list.csv --slots 127 --seeds 1 --first-seed 1")
     expect outcome.exit_code == 1
     expect printed_group(outcome.stderr, messages, Hashing { size: 127, seed: 1 })
-      .any(message => message.limit == 12)
+      .any(message => message.max_probes == 12)
   })
 }
 

@@ -78,9 +78,9 @@ fn parse_message(row: Row) -> Message {
   name = row.cell(:name)
   if not is_c_word(name) { fail Problem.bad_name }
   frame = parse_frame(row)
-  max_probes = row.cell(:max_probes).to_int() else fail Problem.bad_limit
-  limit = Probes.of(max_probes) else fail Problem.bad_limit
-  Message { name, id: frame.id, weight: frame.weight, limit }
+  number = row.cell(:max_probes).to_int() else fail Problem.bad_max_probes
+  max_probes = Probes.of(number) else fail Problem.bad_max_probes
+  Message { name, id: frame.id, weight: frame.weight, max_probes }
 }
 
 fn parse_frame(row: Row) -> Frame {

@@ -6,15 +6,15 @@ const headings = "name,id,frequency,max_probes\n"
 test "reads each message, in order" {
   expect parse_list("{headings}Brake,0x0A0,100,1\nDoor,4294967295,0.125,8\nIdle,0,0,99999999999")
     == [
-      Message { name: "Brake", id: 160, weight: 100_000, limit: 1 },
-      Message { name: "Door", id: 0xffff_ffff, weight: 125, limit: 8 },
-      Message { name: "Idle", id: 0, weight: 0, limit: 99_999_999_999 },
+      Message { name: "Brake", id: 160, weight: 100_000, max_probes: 1 },
+      Message { name: "Door", id: 0xffff_ffff, weight: 125, max_probes: 8 },
+      Message { name: "Idle", id: 0, weight: 0, max_probes: 99_999_999_999 },
     ]
 }
 
 test "reads a spreadsheet's export" {
   text = "\u{feff}ID; Sender; Name; Max_Probes; Frequency\r\n\r\n0X1f;\"a;b\"; Gear ;2;2.5\r\n"
-  expect parse_list(text) == [Message { name: "Gear", id: 31, weight: 2500, limit: 2 }]
+  expect parse_list(text) == [Message { name: "Gear", id: 31, weight: 2500, max_probes: 2 }]
 }
 
 type FileKind = list | traffic
@@ -46,8 +46,8 @@ test "refuses a bad cell, and gives its line" {
     expect problem_on_line_3(:list, "A,1,{frequency},1") == :bad_frequency
   }
 
-  for limit in ["", "0", "-1", "1.5"] {
-    expect problem_on_line_3(:list, "A,1,1,{limit}") == :bad_limit
+  for max_probes in ["", "0", "-1", "1.5"] {
+    expect problem_on_line_3(:list, "A,1,1,{max_probes}") == :bad_max_probes
   }
 }
 

@@ -8,7 +8,7 @@ pub table Problem        | advice: Str {
   bad_id                 | "id must fit in 32 bits, and be hexadecimal with 0x or decimal with no leading zero"
   bad_frequency          | "frequency must be from 0 to 1000000000, with at most three decimal places"
   unclear_frequency      | "a frequency such as 1.000 is unclear between semicolons, so write 1000 for a thousand or 1.0000 for one"
-  bad_limit              | "max_probes must be a whole number, and at least 1"
+  bad_max_probes         | "max_probes must be a whole number, and at least 1"
   repeated_name          | "an earlier message has the same name"
   repeated_id            | "an earlier message has the same id"
   too_frequent           | "the frequencies add up to more than 1000000000, so use a shorter unit of time"

@@ -122,7 +122,7 @@ proof fn offers_stay_within_reached(solver: Solver, row: Int, from: u32?, slot: 
   message = solver.messages[row]
   hashing = solver.hashing
 
-  prove every probe in 1..=message.limit {
+  prove every probe in 1..=message.max_probes {
     solver.cells[hashing.slot_at(message.id, probe)].distance != unreached
   } by {
     sequence_repeats(hashing, message.id, probe)

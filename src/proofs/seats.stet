@@ -6,7 +6,7 @@ const max_swing = max_weight * max_slots
 
 // A sequence repeats after this many probes, so later ones only cost more.
 spec fn useful_probes(message: Message, hashing: Hashing) -> Int {
-  min(message.limit, hashing.size)
+  min(message.max_probes, hashing.size)
 }
 
 // A seat is one of a message's probes. It pays for the probes, and the price of the slot.
@@ -106,7 +106,7 @@ proof fn best_seat_pays_least(
   require is_best_seat(message, hashing, cells, chosen), prices == cells.map(cell => cell.price)
   claim pays_least(message, hashing, chosen, prices)
 
-  prove every probe in 1..=message.limit {
+  prove every probe in 1..=message.max_probes {
     paid(message, hashing, cells, chosen) <= paid(message, hashing, cells, probe)
   } by {
     sequence_repeats(hashing, message.id, probe)
