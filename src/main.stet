@@ -6,7 +6,7 @@ import system
 import ./c_header { IdType }
 import ./input/parsing { parse_list, parse_traffic }
 import ./input/problems { BadLine }
-import ./messages { Frame, Message, id_text, is_plannable, max_weight, traffic_weight }
+import ./messages { Frame, Message, id_text, is_plannable, is_plannable_traffic }
 import ./planner { Seeds }
 import ./probing { Probes, SlotCount, default_size, is_table_size }
 import ./rejection_limit { MaxRejection, Trial, best_limit, try_limits, under_limit }
@@ -179,7 +179,7 @@ spec fn is_asked_for(request: Request, options: Options, listed: [Message]) -> B
 
 fn answer(request: Request, options: Options) {
   proved require is_plannable(request.messages)
-  proved require traffic_weight(others_in(request.traffic)) <= max_weight
+  proved require is_plannable_traffic(others_in(request.traffic))
 
   // It plans once, for that request.
   claim planner.plan.calls.size <= 1

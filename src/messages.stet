@@ -25,6 +25,9 @@ pub spec fn is_plannable(messages: [Message]) -> Bool {
   messages.all_distinct(message => message.id) and total_weight(messages) <= max_weight
 }
 
+// The same for the traffic, where only the cost matters.
+pub spec fn is_plannable_traffic(frames: [Frame]) -> Bool { traffic_weight(frames) <= max_weight }
+
 pub spec fn total_weight(messages: [Message]) -> Int { messages.sum(message => message.weight) }
 
 pub spec fn traffic_weight(frames: [Frame]) -> Int { frames.sum(frame => frame.weight) }

@@ -4,7 +4,9 @@ import ./evidence {
   costs_at_least, crowd_rules_out_placement, is_cheapest, is_crowd, is_impossible, is_valid,
   weighted_cost,
 }
-import ./messages { Frame, Message, Rate, is_plannable, max_weight, total_weight, traffic_weight }
+import ./messages {
+  Frame, Message, Rate, is_plannable, is_plannable_traffic, max_weight, total_weight,
+}
 import ./probing { Hashing, Probes, SlotCount, max_slots }
 import ./slot_table { Lookup, SlotTable }
 import ./solver { insertion_order, is_order, solve }
@@ -23,7 +25,7 @@ pub type Outcome =
 
 // The other units' frames only decide between the seeds. They have no effect on a seed's placement.
 pub fn plan(messages: [Message], size: SlotCount, seeds: Seeds, others: [Frame] = []) -> Outcome {
-  proved require is_plannable(messages) and traffic_weight(others) <= max_weight
+  proved require is_plannable(messages) and is_plannable_traffic(others)
   claim if result is :planned(found) {
     found.table.hashing.size == size
       and seeds.has(found.table.hashing.seed)
@@ -89,7 +91,7 @@ pub proof fn no_seed_alone_does_better(
   others: [Frame],
   seed: u32,
 ) {
-  require is_plannable(messages), traffic_weight(others) <= max_weight, seeds.has(seed)
+  require is_plannable(messages), is_plannable_traffic(others), seeds.has(seed)
   claim if plan(messages, size, Seeds { first: seed, last: seed }) returns :planned(alone)
       and plan(messages, size, seeds, others) returns outcome {
     outcome is :planned(found)
@@ -176,7 +178,7 @@ pub data Costs { weighted: Rate, rejection: Rate, total: Rate }
 
 pub fn Plan.costs(self, messages: [Message], others: [Frame]) -> Costs {
   proved require is_plannable(messages) and keeps_promises(self, messages)
-  proved require traffic_weight(others) <= max_weight
+  proved require is_plannable_traffic(others)
   claim result.weighted.units == weighted_cost(messages, @probes)
   claim result.rejection.units == rejection_cost(@table, others)
   claim result.total.units == @total(messages, others)
@@ -230,7 +232,7 @@ spec fn can_solve(messages: [Message], order: [Size], size: SlotCount) -> Bool {
 }
 
 fn score(messages: [Message], others: [Frame], order: [Size], hashing: Hashing) -> Score {
-  proved require can_solve(messages, order, hashing.size) and traffic_weight(others) <= max_weight
+  proved require can_solve(messages, order, hashing.size) and is_plannable_traffic(others)
   claim result.seed == hashing.seed
   claim result.is_earned(messages, others, order, hashing.size)
   claim result.is_unbeaten(messages, others, order, hashing)
@@ -292,7 +294,7 @@ fn best_seed(
   size: SlotCount,
   seeds: Seeds,
 ) -> u32 {
-  proved require can_solve(messages, order, size) and traffic_weight(others) <= max_weight
+  proved require can_solve(messages, order, size) and is_plannable_traffic(others)
   claim seeds.has(result)
   claim every seed: u32 {
     if seeds.has(seed) {
@@ -330,7 +332,7 @@ fn best_of_batch(
   size: SlotCount,
   seeds: Seeds,
 ) -> Score {
-  proved require can_solve(messages, order, size) and traffic_weight(others) <= max_weight
+  proved require can_solve(messages, order, size) and is_plannable_traffic(others)
   claim seeds.has(result.seed) and result.is_earned(messages, others, order, size)
   claim every seed: u32 {
     if seeds.has(seed) and (seed - seeds.first) % batches == 0 {

@@ -1,6 +1,6 @@
 // The limit on every lookup. A lookup gives up as deep as the deepest message, so lowering the
 // messages' `max_probes` also limits a rejection.
-import ./messages { Frame, Message, Rate, is_plannable, max_weight, traffic_weight }
+import ./messages { Frame, Message, is_plannable, is_plannable_traffic }
 import ./planner { Costs, Plan, Seeds, no_seed_alone_does_better }
 import ./probing { Probes, SlotCount }
 
@@ -58,7 +58,7 @@ pub proof fn limit_holds_for_every_lookup(
   seeds: Seeds,
   others: [Frame],
 ) {
-  require is_plannable(listed), traffic_weight(others) <= max_weight
+  require is_plannable(listed), is_plannable_traffic(others)
   claim if planner.plan(under_limit(listed, most), size, seeds, others) returns :planned(found) {
     (every id: u32 { found.table.lookup(id).probes <= most })
       and (every row, message in listed {
@@ -102,7 +102,7 @@ spec fn Trial.matches_plan(
   seeds: Seeds,
   others: [Frame],
 ) -> Bool {
-  require is_plannable(listed), traffic_weight(others) <= max_weight
+  require is_plannable(listed), is_plannable_traffic(others)
 
   if under_limit(listed, @limit) returns messages
       and planner.plan(messages, size, seeds, others) returns outcome {
@@ -122,7 +122,7 @@ pub fn try_limits(
   seeds: Seeds,
   others: [Frame],
 ) -> List<Trial> {
-  proved require is_plannable(listed) and traffic_weight(others) <= max_weight
+  proved require is_plannable(listed) and is_plannable_traffic(others)
   claim result.map(trial => trial.limit) == considered_limits(listed)
   claim every trial in result { trial.matches_plan(listed, size, seeds, others) }
   claim never panics
@@ -138,7 +138,7 @@ fn try_limit(
   seeds: Seeds,
   others: [Frame],
 ) -> Trial {
-  proved require is_plannable(listed) and traffic_weight(others) <= max_weight
+  proved require is_plannable(listed) and is_plannable_traffic(others)
   claim result.limit == limit and result.matches_plan(listed, size, seeds, others)
 
   messages = under_limit(listed, limit)
@@ -180,7 +180,7 @@ pub proof fn auto_has_lowest_total(
   rival_limit: Probes?,
   rival_seed: u32,
 ) {
-  require is_plannable(listed), traffic_weight(others) <= max_weight, seeds.has(rival_seed)
+  require is_plannable(listed), is_plannable_traffic(others), seeds.has(rival_seed)
   require if rival_limit is some(most) {
     most <= 16 and listed.any(message => most < message.max_probes)
   }

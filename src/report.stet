@@ -2,7 +2,7 @@
 import unicode
 import ./c_header { IdType, table_bytes }
 import ./evidence { count_contested, is_crowd }
-import ./messages { Message, Rate, id_text, is_plannable, max_weight, traffic_weight }
+import ./messages { Message, Rate, id_text, is_plannable, is_plannable_traffic }
 import ./planner { Plan, Seeds, keeps_promises }
 import ./probing { Hashing, Probes, SlotCount, max_slots }
 import ./rejection_limit { Trial, Winner }
@@ -19,7 +19,7 @@ pub fn planned(
   id_type: IdType,
 ) -> Text {
   proved require is_plannable(messages) and keeps_promises(plan, messages)
-  proved require traffic_weight(others_in(traffic)) <= max_weight
+  proved require is_plannable_traffic(others_in(traffic))
   claim never panics
 
   top = summary(messages, plan, seeds, traffic, rejection_limit, id_type)
@@ -36,7 +36,7 @@ fn summary(
   id_type: IdType,
 ) -> Text {
   proved require is_plannable(messages) and keeps_promises(plan, messages)
-  proved require traffic_weight(others_in(traffic)) <= max_weight
+  proved require is_plannable_traffic(others_in(traffic))
 
   hashing = plan.table.hashing
   costs = plan.costs(messages, others_in(traffic))

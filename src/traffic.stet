@@ -1,5 +1,5 @@
 // The frames on the bus that are for other units, and what it takes to reject them.
-import ./messages { Frame, Message, Rate, max_weight, traffic_weight }
+import ./messages { Frame, Message, Rate, is_plannable_traffic, traffic_weight }
 import ./probing { max_slots }
 import ./slot_table { SlotTable }
 
@@ -29,7 +29,7 @@ pub spec fn rejection_cost(built: SlotTable, others: [Frame]) -> Int {
 }
 
 pub fn sum_rejection_cost(built: SlotTable, others: [Frame]) -> Rate {
-  proved require traffic_weight(others) <= max_weight and built.depth <= max_slots
+  proved require is_plannable_traffic(others) and built.depth <= max_slots
   claim result.units == rejection_cost(built, others)
   claim 0 <= result.units <= traffic_weight(others) * max_slots
   claim never panics

@@ -1,6 +1,7 @@
 // Reads the message list and the bus's traffic, and holds their cells and rows to the rules.
 import ../messages {
-  Frame, Message, Rate, Weight, is_c_word, is_plannable, max_weight, total_weight, traffic_weight,
+  Frame, Message, Rate, Weight, is_c_word, is_plannable, is_plannable_traffic, total_weight,
+  traffic_weight,
 }
 import ../probing { Probes, max_slots }
 import ./csv_rows { Layout, Row, each_row }
@@ -44,9 +45,7 @@ pub fn parse_list(file: [u8]) -> List<Message> {
 
 // Returns every row of the bus's traffic, in the file's order. There may be none.
 pub fn parse_traffic(file: [u8]) -> List<Frame> {
-  claim if succeeds {
-    result.size <= max_slots and traffic_weight(result) <= max_weight
-  }
+  claim if succeeds { result.size <= max_slots and is_plannable_traffic(result) }
 
   claim if succeeds { result.all_distinct(frame => frame.id) }
 
