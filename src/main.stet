@@ -7,7 +7,7 @@ import ./c_header { IdType }
 import ./input/parsing { parse_list, parse_traffic }
 import ./input/problems { BadLine }
 import ./messages { Frame, Message, id_text, is_plannable, is_plannable_traffic }
-import ./planner { Seeds }
+import ./planner { Job, Seeds }
 import ./probing { Probes, SlotCount, default_size, is_table_size }
 import ./rejection_limit { MaxRejection, Trial, best_limit, try_limits, under_limit }
 import ./report
@@ -123,11 +123,13 @@ fn run(options: Options) {
   // With `auto`, the limits were tried on that same list, size, seeds and traffic.
   claim before answer(request, _) {
     if options.max_rejection is some(:auto) {
-      any try_limits(listed, size, seeds, others) returned trials {
-        read_messages(options.input) returned listed
-          and size == request.size
-          and seeds == request.seeds
-          and others == others_in(request.traffic)
+      any try_limits(job) returned trials {
+        (any read_messages(source) returned listed {
+          source == options.input and job.messages == listed
+        })
+          and job.size == request.size
+          and job.seeds == request.seeds
+          and job.others == others_in(request.traffic)
           and trials == request.trials
       }
     }
@@ -151,7 +153,7 @@ fn run(options: Options) {
   // The limit that `auto` chooses is planned again, just as if it had been given.
   var trials = List<Trial>()
   if options.max_rejection is some(:auto) {
-    trials = try_limits(listed, size, seeds, others_in(traffic))
+    trials = try_limits(Job { messages: listed, size, seeds, others: others_in(traffic) })
   }
 
   rejection_limit = match options.max_rejection {
@@ -183,38 +185,39 @@ fn answer(request: Request, options: Options) {
 
   // It plans once, for that request.
   claim planner.plan.calls.size <= 1
-  claim before planner.plan(list, size, seeds, others) {
-    list == request.messages
-      and size == request.size
-      and seeds == request.seeds
-      and others == others_in(request.traffic)
+  claim before planner.plan(job) {
+    job.messages == request.messages
+      and job.size == request.size
+      and job.seeds == request.seeds
+      and job.others == others_in(request.traffic)
   }
 
   // The header and the reports are all made from that answer, unchanged.
   claim before c_header.render(list, built, _, rejection_limit, _) {
-    rejection_limit == request.rejection_limit
-      and any planner.plan(planned_list, _, _, _) returned outcome {
-        planned_list == list and outcome is :planned(found) and found.table == built
-      }
+    rejection_limit == request.rejection_limit and any planner.plan(job) returned outcome {
+      job.messages == list and outcome is :planned(found) and found.table == built
+    }
   }
 
   claim before save_header(_, header) { c_header.render returned header }
   claim before print_report(text) { report.planned returned text }
   claim before report.planned(list, found, seeds, traffic, rejection_limit, trials, _) {
-    planner.plan(list, _, seeds, _) returned :planned(found)
+    (any planner.plan(job) returned :planned(chosen) {
+      job.messages == list and job.seeds == seeds and chosen == found
+    })
       and traffic == request.traffic
       and rejection_limit == request.rejection_limit
       and trials == request.trials
   }
 
   claim before report.crowded(list, hashing, rows, seeds) {
-    planner.plan(list, _, seeds, _) returned :crowded(hashing, rows)
+    any planner.plan(job) returned :crowded(shown, crowd) {
+      job.messages == list and job.seeds == seeds and shown == hashing and crowd == rows
+    }
   }
 
   claim before report.overfull(count, size) {
-    any planner.plan(list, planned_size, _, _) returned :overfull {
-      count == list.size and size == planned_size
-    }
+    any planner.plan(job) returned :overfull { count == job.messages.size and size == job.size }
   }
 
   // Both have 16-bit identifiers just when those were asked for.
@@ -239,7 +242,7 @@ fn answer(request: Request, options: Options) {
   claim if succeeds and options.out is some(out) { save_header(out, _) returned _ }
 
   Request { messages, size, seeds, traffic, rejection_limit, trials } = request
-  plan = match planner.plan(messages, size, seeds, others_in(traffic)) {
+  plan = match planner.plan(Job { messages, size, seeds, others: others_in(traffic) }) {
     :planned(found) => found
     :crowded(hashing, rows) => fail Failure.no_table(report.crowded(messages, hashing, rows, seeds))
     :overfull => fail Failure.no_table(report.overfull(messages.size, size))

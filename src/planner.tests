@@ -1,6 +1,16 @@
 import ./model { draw_messages, draw_traffic, lowest_cost, rejection_by_hand }
 import ./traffic { Traffic }
 
+pub fn job_for(
+  messages: [Message],
+  size: SlotCount,
+  first: u32,
+  last: u32,
+  others: [Frame] = [],
+) -> Job {
+  Job { messages, size, seeds: Seeds { first, last }, others }
+}
+
 test "the plan is the cheapest of any seed, and exists if any seed has one" (
   draw: u64,
   first: u16,
@@ -10,7 +20,7 @@ test "the plan is the cheapest of any seed, and exists if any seed has one" (
   costs = [seeds.first, seeds.first + 1, seeds.last].filter_map(
     seed => lowest_cost(messages, Hashing { size: 7, seed })
   )
-  match plan(messages, 7, seeds) {
+  match plan(Job { messages, size: 7, seeds }) {
     :planned(found) => {
       expect costs.min() == sum_weighted_cost(messages, found.probes).units
       expect seeds.first <= found.table.hashing.seed <= seeds.last
@@ -29,7 +39,7 @@ test "one working seed is found among hundreds that fail, at either end of them"
   for at in 1..working.size {
     (before, after) = (working[at - 1], working[at])
     if after == before + 1 { continue }
-    expect plan(messages, 8, Seeds { first: before + 1, last: after - 1 }) is :crowded(_, _)
+    expect plan(job_for(messages, 8, first: before + 1, last: after - 1)) is :crowded(_, _)
     expect chosen_seed(messages, 8, before + 1, after) == after
     expect chosen_seed(messages, 8, before, after - 1) == before
     expect chosen_seed(messages, 8, before, after) == before
@@ -40,7 +50,7 @@ test "one working seed is found among hundreds that fail, at either end of them"
 }
 
 fn chosen_seed(messages: [Message], size: SlotCount, first: u32, last: u32) -> u32? {
-  :planned(found) = plan(messages, size, Seeds { first, last }) else return none
+  :planned(found) = plan(job_for(messages, size, first, last)) else return none
   found.table.hashing.seed
 }
 
@@ -52,7 +62,7 @@ test "among a thousand seeds, cost comes first, then depth, and then the lower s
 
   ranking = List.filled_by(1000, seed => {
     seeds = Seeds { first: u32(seed), last: u32(seed) }
-    :planned(found) = plan(messages, 16, seeds) else panic("no limit is tight")
+    :planned(found) = plan(Job { messages, size: 16, seeds }) else panic("no limit is tight")
     (sum_weighted_cost(messages, found.probes).units, Int(found.table.depth), u32(seed))
   })
 
@@ -60,7 +70,7 @@ test "among a thousand seeds, cost comes first, then depth, and then the lower s
 }
 
 fn planned_table(messages: [Message], first: u32, last: u32) -> SlotTable {
-  :planned(found) = plan(messages, 16, Seeds { first, last }) else panic("no limit is tight")
+  :planned(found) = plan(job_for(messages, 16, first, last)) else panic("no limit is tight")
   found.table
 }
 
@@ -76,7 +86,7 @@ test "equal costs go to the quickest rejection, and then to the lowest seed" (dr
 
 test "a failure is reported for the seed that fits most of the urgent messages" (draw: u64) {
   messages = draw_messages(draw, 8, [1, 1, 2])
-  :crowded(hashing, _) = plan(messages, 8, Seeds { first: 0, last: 3 }) else return
+  :crowded(hashing, _) = plan(job_for(messages, 8, first: 0, last: 3)) else return
   urgent_first = messages.sorted_by(message => (message.max_probes, -message.weight, message.id))
   for count in 1..=8 {
     if lowest_cost(urgent_first[..count], hashing) is not none { continue }
@@ -88,8 +98,8 @@ test "a failure is reported for the seed that fits most of the urgent messages" 
 
 test "a table may be full, but not overfull" {
   seeds = Seeds { first: 0xffff_fffe, last: 0xffff_ffff }
-  expect plan(draw_messages(1, 8, [8]), 8, seeds) is :planned(_)
-  expect plan(draw_messages(1, 9, [8]), 8, seeds) is :overfull
+  expect plan(Job { messages: draw_messages(1, 8, [8]), size: 8, seeds }) is :planned(_)
+  expect plan(Job { messages: draw_messages(1, 9, [8]), size: 8, seeds }) is :overfull
 }
 
 // Each seed's costs, as they're ranked, for the placement that it gets with no other traffic.
@@ -97,7 +107,7 @@ fn rank_seeds(messages: [Message], bus: [Frame], count: Size) -> List<(Int, Int,
   var ranking = List<(Int, Int, Int, u32)>()
   for number in 0..count {
     seed = u32(number)
-    :planned(own) = plan(messages, 8, Seeds { first: seed, last: seed }) else continue
+    :planned(own) = plan(job_for(messages, 8, first: seed, last: seed)) else continue
     weighted = sum_weighted_cost(messages, own.probes).units
     total = weighted + rejection_by_hand(messages, own.table.hashing, own.probes, bus)
     ranking.push((total, weighted, own.table.depth, seed))
@@ -109,12 +119,13 @@ fn rank_seeds(messages: [Message], bus: [Frame], count: Size) -> List<(Int, Int,
 test "other traffic picks the seed with the lowest total, and leaves its table alone" (draw: u64) {
   messages = draw_messages(draw, 7, [1, 1, 2, 8])
   bus = draw_traffic(draw, 12)
-  outcome = plan(messages, 8, Seeds { first: 0, last: 5 }, Traffic(bus, messages).others)
+  outcome = plan(job_for(messages, 8, first: 0, last: 5, others: Traffic(bus, messages).others))
+
   seed = rank_seeds(messages, bus, 6).first()?.3
   if seed is some(best) {
-    expect outcome == plan(messages, 8, Seeds { first: best, last: best })
+    expect outcome == plan(job_for(messages, 8, first: best, last: best))
   } else {
-    expect outcome == plan(messages, 8, Seeds { first: 0, last: 5 })
+    expect outcome == plan(job_for(messages, 8, first: 0, last: 5))
   }
 }
 
@@ -126,7 +137,8 @@ test "equal totals go to the lower weighted cost, then the depth, and then the l
     for edit frame in bus { frame.weight = 1 }
 
     [best, second, ..] = rank_seeds(messages, bus, 12) else panic("no limit is tight")
-    outcome = plan(messages, 8, Seeds { first: 0, last: 11 }, Traffic(bus, messages).others)
+    outcome = plan(job_for(messages, 8, first: 0, last: 11, others: Traffic(bus, messages).others))
+
     expect outcome is :planned(found) and found.table.hashing.seed == best.3
 
     // These are the ties that the next rule would have decided the other way.

@@ -1,8 +1,8 @@
 // The limit on every lookup. A lookup gives up as deep as the deepest message, so lowering the
 // messages' `max_probes` also limits a rejection.
-import ./messages { Frame, Message, is_plannable, is_plannable_traffic }
-import ./planner { Costs, Plan, Seeds, no_seed_alone_does_better }
-import ./probing { Probes, SlotCount }
+import ./messages { Message, is_plannable }
+import ./planner { Costs, Job, Plan, no_seed_alone_does_better }
+import ./probing { Probes }
 
 pub type MaxRejection = at_most(Probes) | auto
 
@@ -51,22 +51,18 @@ spec fn is_in_force(message: Message, listed: Message, limit: Probes?) -> Bool {
 }
 
 // A limit holds for every identifier, and costs no message its `max_probes` or its place.
-pub proof fn limit_holds_for_every_lookup(
-  listed: List<Message>,
-  most: Probes,
-  size: SlotCount,
-  seeds: Seeds,
-  others: [Frame],
-) {
-  require is_plannable(listed), is_plannable_traffic(others)
-  claim if planner.plan(under_limit(listed, most), size, seeds, others) returns :planned(found) {
+pub proof fn limit_holds_for_every_lookup(job: Job, most: Probes) {
+  require job.is_plannable()
+  claim if planner.plan(Job { ..job, messages: under_limit(job.messages, most) }) returns :planned(
+    found
+  ) {
     (every id: u32 { found.table.lookup(id).probes <= most })
-      and (every row, message in listed {
+      and (every row, message in job.messages {
         found.table.lookup(message.id).row == row
           and found.table.lookup(message.id).probes <= message.max_probes
       })
       and every id: u32 {
-        listed.any(message => message.id == id) or found.table.lookup(id).row is none
+        job.messages.any(message => message.id == id) or found.table.lookup(id).row is none
       }
   }
 }
@@ -95,57 +91,39 @@ pub data Trial { limit: Probes?, winner: Winner? }
 pub data Winner { seed: u32, costs: Costs }
 
 // Whether the trial has the seed and the costs that giving its limit would produce.
-spec fn Trial.matches_plan(
-  self,
-  listed: List<Message>,
-  size: SlotCount,
-  seeds: Seeds,
-  others: [Frame],
-) -> Bool {
-  require is_plannable(listed), is_plannable_traffic(others)
+spec fn Trial.matches_plan(self, job: Job) -> Bool {
+  require job.is_plannable()
 
-  if under_limit(listed, @limit) returns messages
-      and planner.plan(messages, size, seeds, others) returns outcome {
+  if under_limit(job.messages, @limit) returns messages
+      and planner.plan(Job { ..job, messages }) returns outcome {
     if outcome is :planned(found) {
       @winner is some(winner)
         and winner.seed == found.table.hashing.seed
-        and winner.costs == found.costs(messages, others)
+        and winner.costs == found.costs(Job { ..job, messages })
     } else {
       @winner is none
     }
   }
 }
 
-pub fn try_limits(
-  listed: [Message],
-  size: SlotCount,
-  seeds: Seeds,
-  others: [Frame],
-) -> List<Trial> {
-  proved require is_plannable(listed) and is_plannable_traffic(others)
-  claim result.map(trial => trial.limit) == considered_limits(listed)
-  claim every trial in result { trial.matches_plan(listed, size, seeds, others) }
+pub fn try_limits(job: Job) -> List<Trial> {
+  proved require job.is_plannable()
+  claim result.map(trial => trial.limit) == considered_limits(job.messages)
+  claim every trial in result { trial.matches_plan(job) }
   claim never panics
   claim terminates
 
-  considered_limits(listed).map(limit => try_limit(listed, limit, size, seeds, others))
+  considered_limits(job.messages).map(limit => try_limit(job, limit))
 }
 
-fn try_limit(
-  listed: [Message],
-  limit: Probes?,
-  size: SlotCount,
-  seeds: Seeds,
-  others: [Frame],
-) -> Trial {
-  proved require is_plannable(listed) and is_plannable_traffic(others)
-  claim result.limit == limit and result.matches_plan(listed, size, seeds, others)
+fn try_limit(job: Job, limit: Probes?) -> Trial {
+  proved require job.is_plannable()
+  claim result.limit == limit and result.matches_plan(job)
 
-  messages = under_limit(listed, limit)
-  :planned(found) = planner.plan(messages, size, seeds, others)
-    else return Trial { limit, winner: none }
-  winner = Winner { seed: found.table.hashing.seed, costs: found.costs(messages, others) }
-  Trial { limit, winner }
+  messages = under_limit(job.messages, limit)
+  limited = Job { ..job, messages }
+  :planned(found) = planner.plan(limited) else return Trial { limit, winner: none }
+  Trial { limit, winner: Winner { seed: found.table.hashing.seed, costs: found.costs(limited) } }
 }
 
 // The earliest limit with the lowest total, or no limit if none has a table.
@@ -172,45 +150,34 @@ spec fn is_best(trials: [Trial], at: Size) -> Bool {
 
 // If a seed has a table of its own under a limit that's considered, then the limit that `auto`
 // chooses gives a table too, whose total is no higher.
-pub proof fn auto_has_lowest_total(
-  listed: List<Message>,
-  size: SlotCount,
-  seeds: Seeds,
-  others: [Frame],
-  rival_limit: Probes?,
-  rival_seed: u32,
-) {
-  require is_plannable(listed), is_plannable_traffic(others), seeds.has(rival_seed)
+pub proof fn auto_has_lowest_total(job: Job, rival_limit: Probes?, rival_seed: u32) {
+  require job.is_plannable(), job.seeds.has(rival_seed)
   require if rival_limit is some(most) {
-    most <= 16 and listed.any(message => most < message.max_probes)
+    most <= 16 and job.messages.any(message => most < message.max_probes)
   }
 
-  spec theirs = under_limit(listed, rival_limit)
-  spec only_rival = Seeds { first: rival_seed, last: rival_seed }
-  spec trials = try_limits(listed, size, seeds, others)
-  spec ours = under_limit(listed, best_limit(trials))
+  spec theirs = Job { ..job, messages: under_limit(job.messages, rival_limit) }
+  spec trials = try_limits(job)
+  spec ours = Job { ..job, messages: under_limit(job.messages, best_limit(trials)) }
 
   // A plan always returns, given enough memory.
-  claim if planner.plan(theirs, size, only_rival) returns :planned(rival)
-      and planner.plan(theirs, size, seeds, others) returns _
-      and planner.plan(ours, size, seeds, others) returns outcome {
-    outcome is :planned(found) and found.total(listed, others) <= rival.total(listed, others)
+  claim if planner.plan(theirs.for_seed_alone(rival_seed)) returns :planned(rival)
+      and planner.plan(theirs) returns _
+      and planner.plan(ours) returns outcome {
+    outcome is :planned(found) and found.total(job) <= rival.total(job)
   }
 
-  :planned(rival) = planner.plan(theirs, size, only_rival) else return
-  no_seed_alone_does_better(theirs, size, seeds, others, rival_seed)
+  :planned(rival) = planner.plan(theirs.for_seed_alone(rival_seed)) else return
+  no_seed_alone_does_better(theirs, rival_seed)
 
   // The rival limit's trial is as good as the rival, and the best trial is as good as that one.
   at = (rival_limit else trials.size) - 1
-  prove trials[at].matches_plan(listed, size, seeds, others)
-  prove trials[at].winner is some(winner)
-    and winner.costs.total.units <= rival.total(theirs, others)
-  total_ignores_limit(rival, listed, rival_limit, others)
-  if planner.plan(ours, size, seeds, others) is :planned(found) {
-    total_ignores_limit(found, listed, best_limit(trials), others)
-  }
+  prove trials[at].matches_plan(job)
+  prove trials[at].winner is some(winner) and winner.costs.total.units <= rival.total(theirs)
+  total_ignores_limit(job, rival_limit, rival)
+  if planner.plan(ours) is :planned(found) { total_ignores_limit(job, best_limit(trials), found) }
 }
 
-proof fn total_ignores_limit(found: Plan, listed: List<Message>, limit: Probes?, others: [Frame]) {
-  claim found.total(under_limit(listed, limit), others) == found.total(listed, others)
+proof fn total_ignores_limit(job: Job, limit: Probes?, found: Plan) {
+  claim found.total(Job { ..job, messages: under_limit(job.messages, limit) }) == found.total(job)
 }

@@ -3,7 +3,7 @@ import unicode
 import ./c_header { IdType, table_bytes }
 import ./evidence { count_contested, is_crowd }
 import ./messages { Message, Rate, id_text, is_plannable, is_plannable_traffic }
-import ./planner { Plan, Seeds, keeps_promises }
+import ./planner { Job, Plan, Seeds, keeps_promises }
 import ./probing { Hashing, Probes, SlotCount, max_slots }
 import ./rejection_limit { Trial, Winner }
 import ./slot_table { Entry, SlotTable }
@@ -39,7 +39,7 @@ fn summary(
   proved require is_plannable_traffic(others_in(traffic))
 
   hashing = plan.table.hashing
-  costs = plan.costs(messages, others_in(traffic))
+  costs = plan.costs(Job { messages, size: hashing.size, seeds, others: others_in(traffic) })
   var text = """
     Table:            {messages.size.with_noun("message", "messages")} in {slots_text(hashing.size)}
 
