@@ -6,11 +6,12 @@ import system
 import ./c_header { IdType }
 import ./input/parsing { parse_list, parse_traffic }
 import ./input/problems { BadLine }
-import ./messages { Frame, Message, id_text, is_plannable, is_plannable_traffic }
+import ./messages { Frame, Message, id_text }
 import ./planner { Job, Seeds }
-import ./probing { Probes, SlotCount, default_size, is_table_size }
+import ./probing { default_size, is_table_size }
 import ./rejection_limit { MaxRejection, Trial, best_limit, try_limits, under_limit }
 import ./report
+import ./request { Request }
 import ./traffic { Traffic, others_in }
 
 // Arranges a control unit's message identifiers in a double-hashed table, and reports the costs.
@@ -30,10 +31,6 @@ data Options {
 
 Options is cli.Cli {
   input as "MESSAGES", out as "-o --out", max_rejection as "--max-rejection N"
-}
-
-fn Options.id_type(self) -> IdType {
-  if @short_ids { :short } else { :full }
 }
 
 type TableSize = Int where is_table_size(it), "must be a power of two or a prime, up to 1048576"
@@ -92,19 +89,8 @@ fn print_report(text: Str) {
   }
 }
 
-// What's left to plan once the files have been read and the limit is settled.
-data Request {
-  messages: List<Message>,  // With the limits that are in force.
-  size: SlotCount,
-  seeds: Seeds,
-  traffic: Traffic?,
-  rejection_limit: Probes?,
-  trials: List<Trial>,  // The limits that `auto` chose among.
-}
-
 fn run(options: Options) {
-  // It answers once, for the files that were read and the size, seeds and limit that were asked
-  // for.
+  // It answers once, for the files that were read and the options that were given.
   claim answer.calls.size <= 1
   claim before answer(request, given) {
     given == options and any read_messages(source) returned listed {
@@ -163,7 +149,8 @@ fn run(options: Options) {
   }
 
   messages = under_limit(listed, rejection_limit)
-  answer(Request { messages, size, seeds, traffic, rejection_limit, trials }, options)
+  id_type: IdType = if options.short_ids { :short } else { :full }
+  answer(Request { messages, size, seeds, traffic, rejection_limit, trials, id_type }, options)
 }
 
 spec fn is_asked_for(request: Request, options: Options, listed: [Message]) -> Bool {
@@ -172,6 +159,7 @@ spec fn is_asked_for(request: Request, options: Options, listed: [Message]) -> B
     and is_table_size(request.size)
     and request.seeds.first == options.first_seed
     and request.seeds.last - request.seeds.first + 1 == options.seeds
+    and (request.id_type is :short) == options.short_ids
     and match options.max_rejection {
       none => request.rejection_limit is none and request.trials.is_empty()
       some(:at_most(most)) => request.rejection_limit == most and request.trials.is_empty()
@@ -180,55 +168,36 @@ spec fn is_asked_for(request: Request, options: Options, listed: [Message]) -> B
 }
 
 fn answer(request: Request, options: Options) {
-  proved require is_plannable(request.messages)
-  proved require is_plannable_traffic(others_in(request.traffic))
+  proved require request.job().is_plannable()
 
   // It plans once, for that request.
   claim planner.plan.calls.size <= 1
-  claim before planner.plan(job) {
-    job.messages == request.messages
-      and job.size == request.size
-      and job.seeds == request.seeds
-      and job.others == others_in(request.traffic)
+  claim before planner.plan(job) { job == request.job() }
+
+  // The header and the reports are all made from that request and its outcome, unchanged.
+  claim before c_header.render(messages, built, prefix, rejection_limit, id_type) {
+    messages == request.messages
+      and prefix == options.prefix
+      and rejection_limit == request.rejection_limit
+      and id_type == request.id_type
+      and any planner.plan returned :planned(found) { found.table == built }
   }
 
-  // The header and the reports are all made from that answer, unchanged.
-  claim before c_header.render(list, built, _, rejection_limit, _) {
-    rejection_limit == request.rejection_limit and any planner.plan(job) returned outcome {
-      job.messages == list and outcome is :planned(found) and found.table == built
-    }
+  claim before report.planned(reported, found) {
+    reported == request and planner.plan returned :planned(found)
   }
 
+  claim before report.crowded(reported, hashing, rows) {
+    reported == request and planner.plan returned :crowded(hashing, rows)
+  }
+
+  claim before report.overfull(reported) { reported == request and planner.plan returned :overfull }
   claim before save_header(_, header) { c_header.render returned header }
   claim before print_report(text) { report.planned returned text }
-  claim before report.planned(list, found, seeds, traffic, rejection_limit, trials, _) {
-    (any planner.plan(job) returned :planned(chosen) {
-      job.messages == list and job.seeds == seeds and chosen == found
-    })
-      and traffic == request.traffic
-      and rejection_limit == request.rejection_limit
-      and trials == request.trials
-  }
 
-  claim before report.crowded(list, hashing, rows, seeds) {
-    any planner.plan(job) returned :crowded(shown, crowd) {
-      job.messages == list and job.seeds == seeds and shown == hashing and crowd == rows
-    }
-  }
-
-  claim before report.overfull(count, size) {
-    any planner.plan(job) returned :overfull { count == job.messages.size and size == job.size }
-  }
-
-  // Both have 16-bit identifiers just when those were asked for.
-  claim before c_header.render(_, _, _, _, id_type) { (id_type is :short) == options.short_ids }
-  claim before report.planned(_, _, _, _, _, _, id_type) {
-    (id_type is :short) == options.short_ids
-  }
-
-  // A table is refused just when they can't hold it, and then nothing is saved or reported.
+  // A table is refused just when its identifiers don't fit, and then nothing is saved or reported.
   claim (fails :bad_input(_))
-    == (options.short_ids
+    == (request.id_type is :short
       and planner.plan returned :planned(_)
       and request.messages.any(message => message.id >= 1 << 16))
 
@@ -241,25 +210,23 @@ fn answer(request: Request, options: Options) {
   claim if succeeds { print_report returned _ }
   claim if succeeds and options.out is some(out) { save_header(out, _) returned _ }
 
-  Request { messages, size, seeds, traffic, rejection_limit, trials } = request
-  plan = match planner.plan(Job { messages, size, seeds, others: others_in(traffic) }) {
+  plan = match planner.plan(request.job()) {
     :planned(found) => found
-    :crowded(hashing, rows) => fail Failure.no_table(report.crowded(messages, hashing, rows, seeds))
-    :overfull => fail Failure.no_table(report.overfull(messages.size, size))
+    :crowded(hashing, rows) => fail Failure.no_table(report.crowded(request, hashing, rows))
+    :overfull => fail Failure.no_table(report.overfull(request))
   }
 
   // This follows the planning, since --short-ids mustn't change the failure when there's no table.
-  if options.short_ids { refuse_long_ids(messages, options.input) }
+  if request.id_type is :short { refuse_long_ids(request.messages, options.input) }
 
   if options.out is some(out) {
-    header =
-      c_header.render(messages, plan.table, options.prefix, rejection_limit, options.id_type())
+    header = c_header.render(
+      request.messages, plan.table, options.prefix, request.rejection_limit, request.id_type,
+    )
     save_header(out, header)
   }
 
-  print_report(
-    report.planned(messages, plan, seeds, traffic, rejection_limit, trials, options.id_type())
-  )
+  print_report(report.planned(request, plan))
 }
 
 fn complain(exit_code: u8, message: Str) -> u8 {

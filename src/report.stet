@@ -1,60 +1,43 @@
 // What the user reads about a plan, or about why there's none.
 import unicode
-import ./c_header { IdType, table_bytes }
+import ./c_header { table_bytes }
 import ./evidence { count_contested, is_crowd }
-import ./messages { Message, Rate, id_text, is_plannable, is_plannable_traffic }
-import ./planner { Job, Plan, Seeds, keeps_promises }
-import ./probing { Hashing, Probes, SlotCount, max_slots }
+import ./messages { Message, Rate, id_text }
+import ./planner { Plan, Seeds, keeps_promises }
+import ./probing { Hashing, max_slots }
 import ./rejection_limit { Trial, Winner }
+import ./request { Request }
 import ./slot_table { Entry, SlotTable }
-import ./traffic { Traffic, others_in }
 
-pub fn planned(
-  messages: [Message],
-  plan: Plan,
-  seeds: Seeds,
-  traffic: Traffic?,
-  rejection_limit: Probes?,
-  trials: [Trial],
-  id_type: IdType,
-) -> Text {
-  proved require is_plannable(messages) and keeps_promises(plan, messages)
-  proved require is_plannable_traffic(others_in(traffic))
+pub fn planned(request: Request, plan: Plan) -> Text {
+  proved require request.job().is_plannable() and keeps_promises(plan, request.messages)
   claim never panics
 
-  top = summary(messages, plan, seeds, traffic, rejection_limit, id_type)
-  trade = if trials.is_empty() { "" } else { "{trial_costs(trials)}\n" }
-  "{top}\n{trade}{message_costs(messages, plan)}"
+  trade = if request.trials.is_empty() { "" } else { "{trial_costs(request.trials)}\n" }
+  "{summary(request, plan)}\n{trade}{message_costs(request.messages, plan)}"
 }
 
-fn summary(
-  messages: [Message],
-  plan: Plan,
-  seeds: Seeds,
-  traffic: Traffic?,
-  rejection_limit: Probes?,
-  id_type: IdType,
-) -> Text {
-  proved require is_plannable(messages) and keeps_promises(plan, messages)
-  proved require is_plannable_traffic(others_in(traffic))
+fn summary(request: Request, plan: Plan) -> Text {
+  proved require request.job().is_plannable() and keeps_promises(plan, request.messages)
 
+  messages = request.messages
   hashing = plan.table.hashing
-  costs = plan.costs(Job { messages, size: hashing.size, seeds, others: others_in(traffic) })
+  costs = plan.costs(request.job())
   var text = """
     Table:            {messages.size.with_noun("message", "messages")} in {slots_text(hashing.size)}
 
     """
-  if id_type is :short {
-    memory = table_bytes(messages.size, hashing.size, id_type)
+  if request.id_type is :short {
+    memory = table_bytes(messages.size, hashing.size, request.id_type)
     text.add("Table memory:     {memory.with_commas()} bytes\n")
   }
 
   text.add("""
-    Seed:             {hashing.seed} (tried {seeds_text(seeds)})
+    Seed:             {hashing.seed} (tried {seeds_text(request.seeds)})
     Weighted cost:    {cost_text(costs.weighted, messages.sum(message => Int(message.weight)))}
 
     """)
-  if traffic is some(bus) {
+  if request.traffic is some(bus) {
     count = bus.others.size.with_noun("identifier", "identifiers")
     text.add("""
       Other traffic:    {count}, {bus.skipped.with_commas()} skipped
@@ -64,7 +47,7 @@ fn summary(
       """)
   }
 
-  if rejection_limit is some(most) { text.add("Rejection limit:  {probes_text(most)}\n") }
+  if request.rejection_limit is some(most) { text.add("Rejection limit:  {probes_text(most)}\n") }
   worst = plan.table.worst_rejection()
   text + "Worst rejection:  {probes_text(worst.probes)}, as for {id_text(worst.id)}\n"
 }
@@ -142,15 +125,16 @@ spec fn matches_table(line: [Text], message: Message, row: Size, built: SlotTabl
     and line[6] == rate_text(Rate.units(message.weight * probes))
 }
 
-pub fn crowded(messages: [Message], hashing: Hashing, rows: [Size], seeds: Seeds) -> Text {
-  proved require is_crowd(messages, hashing, rows)
+pub fn crowded(request: Request, hashing: Hashing, rows: [Size]) -> Text {
+  proved require is_crowd(request.messages, hashing, rows)
   claim never panics
 
+  messages = request.messages
   contested = slots_text(count_contested(messages, hashing, rows))
   is_lowered = rows.any(row => messages[row].is_lowered)
   higher_limit = if is_lowered { "a higher --max-rejection, " } else { "" }
   """
-    No table of {slots_text(hashing.size)} meets every probe limit (tried {seeds_text(seeds)}).
+    No table of {slots_text(hashing.size)} meets every probe limit (tried {seeds_text(request.seeds)}).
     With seed {hashing.seed}, these {rows.size.with_commas()} messages compete for {contested}:
 
     {unicode.format_table(crowd_lines(messages, hashing, rows), [:left, :right, :right])}
@@ -178,9 +162,10 @@ fn crowd_lines(messages: [Message], hashing: Hashing, rows: [Size]) -> List<List
   lines
 }
 
-pub fn overfull(message_count: Size, size: SlotCount) -> Text {
-  count = message_count.with_commas()
-  "All {count} messages compete for {slots_text(size)}, whatever the seed. Try more --slots."
+pub fn overfull(request: Request) -> Text {
+  count = request.messages.size.with_commas()
+  slots = slots_text(request.size)
+  "All {count} messages compete for {slots}, whatever the seed. Try more --slots."
 }
 
 fn slots_text(count: Int) -> Text { count.with_noun("slot", "slots") }
