@@ -23,33 +23,30 @@ fn summary(request: Request, plan: Plan) -> Text {
   messages = request.messages
   hashing = plan.table.hashing
   costs = plan.costs(request.job())
-  var text = """
-    Table:            {messages.size.with_noun("message", "messages")} in {slots_text(hashing.size)}
+  message_count = messages.size.with_noun("message", "messages")
 
-    """
+  var lines: List<List<Text>> = [["Table:", "{message_count} in {slots_text(hashing.size)}"]]
   if request.id_type is :short {
     memory = table_bytes(messages.size, hashing.size, request.id_type)
-    text.add("Table memory:     {memory.with_commas()} bytes\n")
+    lines.push(["Table memory:", "{memory.with_commas()} bytes"])
   }
 
-  text.add("""
-    Seed:             {hashing.seed} (tried {seeds_text(request.seeds)})
-    Weighted cost:    {cost_text(costs.weighted, messages.sum(message => Int(message.weight)))}
+  lines.push(["Seed:", "{hashing.seed} (tried {seeds_text(request.seeds)})"])
+  listed_weight = messages.sum(message => Int(message.weight))
+  lines.push(["Weighted cost:", cost_text(costs.weighted, listed_weight)])
 
-    """)
   if request.traffic is some(bus) {
-    count = bus.others.size.with_noun("identifier", "identifiers")
-    text.add("""
-      Other traffic:    {count}, {bus.skipped.with_commas()} skipped
-      Rejection cost:   {cost_text(costs.rejection, bus.others.sum(frame => Int(frame.weight)))}
-      Total cost:       {rate_text(costs.total)}
-
-      """)
+    other_count = bus.others.size.with_noun("identifier", "identifiers")
+    other_weight = bus.others.sum(frame => Int(frame.weight))
+    lines.push(["Other traffic:", "{other_count}, {bus.skipped.with_commas()} skipped"])
+    lines.push(["Rejection cost:", cost_text(costs.rejection, other_weight)])
+    lines.push(["Total cost:", rate_text(costs.total)])
   }
 
-  if request.rejection_limit is some(most) { text.add("Rejection limit:  {probes_text(most)}\n") }
+  if request.rejection_limit is some(most) { lines.push(["Rejection limit:", probes_text(most)]) }
   worst = plan.table.worst_rejection()
-  text + "Worst rejection:  {probes_text(worst.probes)}, as for {id_text(worst.id)}\n"
+  lines.push(["Worst rejection:", "{probes_text(worst.probes)}, as for {id_text(worst.id)}"])
+  unicode.format_table(lines, [:left, :left])
 }
 
 // A cost, and its mean over arrivals that weigh this much in all.
