@@ -6,7 +6,7 @@ import system
 import ./c_header { IdType }
 import ./input/parsing { parse_list, parse_traffic }
 import ./input/problems { BadLine }
-import ./messages { Frame, Message, id_text }
+import ./messages { Frame, Message, id_text, is_plannable, is_plannable_traffic }
 import ./planner { Job, Seeds }
 import ./probing { default_size, is_table_size }
 import ./rejection_limit { MaxRejection, Trial, best_limit, try_limits, under_limit }
@@ -47,9 +47,17 @@ claim before io.save_or_print(out, _) {
 
 type Failure = no_table(explanation: Text) | bad_input(Text) | lost_output(Text)
 
-fn read_messages(file: cli.File) -> List<Message> { read_csv(file, bytes => parse_list(bytes)) }
+fn read_messages(file: cli.File) -> List<Message> {
+  claim if succeeds { is_plannable(result) } else { fails :bad_input(_) }
 
-fn read_traffic(file: cli.File) -> List<Frame> { read_csv(file, bytes => parse_traffic(bytes)) }
+  read_csv(file, bytes => parse_list(bytes))
+}
+
+fn read_traffic(file: cli.File) -> List<Frame> {
+  claim if succeeds { is_plannable_traffic(result) } else { fails :bad_input(_) }
+
+  read_csv(file, bytes => parse_traffic(bytes))
+}
 
 fn read_csv<T: Owned>(file: cli.File, parser: fn([u8]) -> T fails csv.ParseError | BadLine) -> T {
   parser(io.read(file.path())) catch e {
@@ -110,9 +118,7 @@ fn run(options: Options) {
   claim before answer(request, _) {
     if options.max_rejection is some(:auto) {
       any try_limits(job) returned trials {
-        (any read_messages(source) returned listed {
-          source == options.input and job.messages == listed
-        })
+        read_messages(options.input) returned job.messages
           and job.size == request.size
           and job.seeds == request.seeds
           and job.others == others_in(request.traffic)

@@ -33,11 +33,13 @@ fn summary(request: Request, plan: Plan) -> Text {
 
   lines.push(["Seed:", "{hashing.seed} (tried {seeds_text(request.seeds)})"])
   listed_weight = messages.sum(message => Int(message.weight))
+  prove 0 <= costs.weighted.units <= listed_weight * max_slots
   lines.push(["Weighted cost:", cost_text(costs.weighted, listed_weight)])
 
   if request.traffic is some(bus) {
     other_count = bus.others.size.with_noun("identifier", "identifiers")
     other_weight = bus.others.sum(frame => Int(frame.weight))
+    prove 0 <= costs.rejection.units <= other_weight * max_slots
     lines.push(["Other traffic:", "{other_count}, {bus.skipped.with_commas()} skipped"])
     lines.push(["Rejection cost:", cost_text(costs.rejection, other_weight)])
     lines.push(["Total cost:", rate_text(costs.total)])
