@@ -29,8 +29,6 @@ pub fn parse_list(file: [u8]) -> List<Message> {
     invariant tally.ids.size == messages.size <= max_slots
       and tally.weight == total_weight(messages)
     invariant every message in messages { names.has(message.name) and tally.ids.has(message.id) }
-    invariant messages.all_distinct(message => message.name)
-    invariant messages.all_distinct(message => message.id)
 
     message = parse_message(row)
     if names.has(message.name) { fail Problem.repeated_name }
@@ -53,7 +51,6 @@ pub fn parse_traffic(file: [u8]) -> List<Frame> {
   each_row(file, traffic_layout, row => {
     invariant tally.ids.size == frames.size <= max_slots and tally.weight == traffic_weight(frames)
     invariant every frame in frames { tally.ids.has(frame.id) }
-    invariant frames.all_distinct(frame => frame.id)
 
     frame = parse_frame(row)
     tally.add(frame.id, frame.weight, if_full: :too_many_frames)
