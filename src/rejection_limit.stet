@@ -53,9 +53,9 @@ spec fn is_in_force(message: Message, listed: Message, limit: Probes?) -> Bool {
 // A limit holds for every identifier, and costs no message its `max_probes` or its place.
 pub proof fn limit_holds_for_every_lookup(job: Job, most: Probes) {
   require job.is_plannable()
-  claim if planner.plan(Job { ..job, messages: under_limit(job.messages, most) }) returns :planned(
-    found
-  ) {
+
+  spec limited = Job { ..job, messages: under_limit(job.messages, most) }
+  claim if planner.plan(limited) returns :planned(found) {
     (every id: u32 { found.table.lookup(id).probes <= most })
       and (every row, message in job.messages {
         found.table.lookup(message.id).row == row
