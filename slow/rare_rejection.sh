@@ -1,7 +1,14 @@
 #!/bin/sh
 # In this sparse table, no unknown identifier gets as far as the deepest message does. So the worst
 # rejection is less than the table's depth, and finding that out takes all 2^32 lookups.
+#
+# Run it as: PROGRAM=tmp/slotplan slow/rare_rejection.sh
 set -eu
+
+PROGRAM=$(realpath "$PROGRAM")
+folder=$(mktemp -d)
+trap 'rm -r "$folder"' EXIT
+cd "$folder"
 
 cat > in.csv <<LIST
 name,id,frequency,max_probes
